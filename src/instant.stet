@@ -1,0 +1,44 @@
+// Exact moments, which needn't fall on a whole microsecond.
+
+// Large enough for the distance between any two angles.
+pub type Denominator = Int where 1 <= it <= 1 << 42
+
+// The moment `whole + numerator / denominator`, in microseconds. The fraction may not be in its
+// lowest terms, so compare instants by `is_before` and not by `==`.
+pub data Instant { whole: Int, numerator: Int, denominator: Denominator }
+  where 0 <= numerator < denominator
+
+// The moment as one fraction, which is this number over its denominator.
+pub spec fn Instant.scaled(self) -> Int { @whole * @denominator + @numerator }
+
+pub fn Instant.at(time: Int) -> Instant { Instant { whole: time, numerator: 0, denominator: 1 } }
+
+// Returns the moment that's `part / total` of the way from `start` to `end`.
+pub fn Instant.between(start: Int, end: Int, part: Int, total: Denominator) -> Instant {
+  require start <= end, 0 <= part <= total
+  claim result.denominator == total
+  claim result.scaled() == start * total + (end - start) * part
+
+  elapsed = (i128(end) - start) * part
+  Instant {
+    whole: Int(start + elapsed / total),
+    numerator: Int(elapsed % total),
+    denominator: total,
+  }
+}
+
+pub fn Instant.is_before(self, other: Instant) -> Bool {
+  claim result == (@scaled() * other.denominator < other.scaled() * @denominator)
+
+  if @whole != other.whole { return @whole < other.whole }
+  i128(@numerator) * other.denominator < i128(other.numerator) * @denominator
+}
+
+// Writes "1500", or a sum in lowest terms such as "1333+1/3".
+pub Instant is Shown {
+  fn text(self) -> Text {
+    if @numerator == 0 { return "{@whole}" }
+    common = @numerator.gcd(@denominator)
+    "{@whole}+{@numerator / common}/{@denominator / common}"
+  }
+}

@@ -1,0 +1,131 @@
+// Follows one joint's angle past one boundary, such as its upper limit.
+import ./instant { Instant }
+
+// In thousandths of a degree. A billion degrees leaves room for a joint that turns without end.
+pub type Angle = Int where -1_000_000_000_000 <= it <= 1_000_000_000_000
+
+// One joint's angle at one sample.
+pub data Point { time: Int, angle: Angle }
+
+// The edge of a zone that the joint should keep out of.
+pub data Boundary { angle: Angle, zone: Zone }
+pub type Zone = above | below
+
+pub type Direction = enter | leave
+pub data Crossing { time: Instant, direction: Direction }
+
+// Where the joint stands. A sample that's exactly on the boundary doesn't settle this by itself: a
+// joint is `touching` if it came from outside the zone, and still `past` if it came from inside.
+pub type Standing = clear | touching | past
+
+// Returns how far an angle is inside the zone. That's 0 on the boundary, and negative outside.
+pub fn Boundary.depth(self, angle: Angle) -> Int {
+  match @zone {
+    :above => angle - @angle
+    :below => @angle - angle
+  }
+}
+
+pub type Watch {
+  pub readonly boundary: Boundary,
+  pub readonly last: Point,
+  pub readonly standing: Standing,
+}
+  claim match @standing {
+    :clear => @boundary.depth(@last.angle) <= 0
+    :touching => @boundary.depth(@last.angle) == 0
+    :past => @boundary.depth(@last.angle) >= 0
+  }
+
+// A joint that starts exactly on the boundary is clear, since its entry has yet to be reported.
+pub fn Watch.new(boundary: Boundary, first: Point) -> Watch {
+  claim result.boundary == boundary and result.last == first
+  claim result.standing == if boundary.depth(first.angle) > 0 { :past } else { :clear }
+
+  Watch {
+    boundary,
+    last: first,
+    standing: if boundary.depth(first.angle) > 0 { :past } else { :clear },
+  }
+}
+
+// Whether `time` is between two samples, and the straight line through them is at `angle` then.
+pub spec fn line_meets(start: Point, end: Point, angle: Int, time: Instant) -> Bool {
+  start.time * time.denominator <= time.scaled() <= end.time * time.denominator
+    and (end.angle - start.angle) * (time.scaled() - start.time * time.denominator)
+      == (angle - start.angle) * (end.time - start.time) * time.denominator
+}
+
+// Moves on to the next sample, and returns the crossing on the way there, if there is one.
+pub fn Watch.advance(edit self, next: Point) -> Crossing? {
+  require @last.time < next.time
+  claim @boundary == old @boundary and @last == next
+  claim if result is some(crossing) { line_meets(old @last, next, @boundary.angle, crossing.time) }
+
+  // A joint that gets to the boundary from outside, or goes right out from inside, is reported.
+  claim if @boundary.depth(old @last.angle) < 0 <= @boundary.depth(next.angle) {
+    result?.direction == :enter
+  }
+
+  claim if @boundary.depth(next.angle) < 0 < @boundary.depth(old @last.angle) {
+    result?.direction == :leave
+  }
+
+  // Samples on the boundary hide nothing: a joint only stops being clear by a reported entry, and
+  // only stops being past by a reported exit.
+  claim (result?.direction == :enter) == (old @standing is :clear and @standing is not :clear)
+  claim (result?.direction == :leave) == (old @standing is :past and @standing is not :past)
+  claim (@standing is :clear) == (@boundary.depth(next.angle) < 0)
+
+  (last, before) = (@last, @standing)
+  depth = @boundary.depth(next.angle)
+  @last = next
+  @standing = if depth < 0 {
+    :clear
+  } else if depth > 0 or before is :past {
+    :past
+  } else {
+    :touching
+  }
+
+  direction = try direction_of(before, @standing)
+  Crossing { time: meeting_time(last, next, @boundary.angle), direction }
+}
+
+table direction_of(before: Standing, after: Standing) -> Direction? {
+  :clear | :touching or :past => :enter
+  :past  | :clear             => :leave
+  _      | _                  => none
+}
+
+// Returns the first moment at which the straight line through two samples is at `angle`.
+fn meeting_time(start: Point, end: Point, angle: Angle) -> Instant {
+  require start.time < end.time
+  require min(start.angle, end.angle) <= angle <= max(start.angle, end.angle)
+  claim line_meets(start, end, angle, result)
+
+  if angle == start.angle { return Instant.at(start.time) }
+  Instant.between(
+    start.time,
+    end.time,
+    (angle - start.angle).abs(),
+    (end.angle - start.angle).abs(),
+  )
+}
+
+// Two steps in a row share a sample, but they never both report it: the second's crossing is
+// strictly later than the first's. Steps that are further apart share no moment at all.
+pub proof fn reported_once(watch: Watch, second: Point, third: Point) {
+  require watch.last.time < second.time < third.time
+  claim if two_steps(watch, second, third) is (some(earlier), some(later)) {
+    earlier.time.is_before(later.time)
+  }
+}
+
+fn two_steps(watch: Watch, second: Point, third: Point) -> (Crossing?, Crossing?) {
+  require watch.last.time < second.time < third.time
+
+  var moving = copy watch
+  earlier = moving.advance(second)
+  (earlier, moving.advance(third))
+}

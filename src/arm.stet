@@ -1,0 +1,99 @@
+// An arm's soft limits, and the thresholds that follow from them.
+import json { Json }
+import ./crossing { Angle, Boundary }
+
+pub const joint_count = 6
+const wrist_joint = 5
+
+pub type Joint = Int where 1 <= it <= joint_count
+pub type Margin = Angle where it >= 0, "can't be negative"
+pub type FlipBand = Angle where it >= 1, "must be at least 1"
+
+// The warnings are `margin` inside each limit. With a margin of 0 there are none.
+pub data Limits { min: Angle, max: Angle, margin: Margin }
+  where min < max, "min must be below max",
+    min + margin < max - margin, "the margins leave no room between min and max"
+
+// The flip band runs from `-flip_band` to `flip_band`.
+pub data Arm {
+  j1: Limits,
+  j2: Limits,
+  j3: Limits,
+  j4: Limits,
+  j5: Limits,
+  j6: Limits,
+  flip_band: FlipBand,
+}
+
+Arm is Json
+
+pub type Kind = limit | warning | flip
+
+// Which end of the joint's range, or which edge of the flip band.
+pub type Side = lower | upper
+
+// An angle at which a joint makes an event. `margin` is the room that the joint has left there.
+pub data Threshold { joint: Joint, kind: Kind, side: Side, margin: Margin, boundary: Boundary }
+
+pub fn Arm.read(file: [u8]) -> Arm { json.decode_strict<Arm>(file) }
+
+pub fn Arm.limits(self, joint: Joint) -> Limits { [@j1, @j2, @j3, @j4, @j5, @j6][joint - 1] }
+
+// Where each kind of event happens, in the user's terms.
+pub spec fn Arm.angle_of(self, joint: Joint, kind: Kind, side: Side) -> Int {
+  limits = @limits(joint)
+  match (kind, side) {
+    (:limit, :lower) => limits.min
+    (:limit, :upper) => limits.max
+    (:warning, :lower) => limits.min + limits.margin
+    (:warning, :upper) => limits.max - limits.margin
+    (:flip, :lower) => -@flip_band
+    (:flip, :upper) => @flip_band
+  }
+}
+
+// Lists the thresholds in order of joint.
+pub fn Arm.thresholds(self) -> List<Threshold> {
+  claim every threshold in result { @is_placed_right(threshold) }
+
+  var all = List<Threshold>()
+  for joint in 1..=joint_count {
+    for kind in Kind.all {
+      if not @has_kind(joint, kind) { continue }
+      for side in Side.all { all.push(@threshold(joint, kind, side)) }
+    }
+  }
+
+  all
+}
+
+pub spec fn Arm.is_placed_right(self, threshold: Threshold) -> Bool {
+  threshold.boundary.angle == @angle_of(threshold.joint, threshold.kind, threshold.side)
+}
+
+fn Arm.has_kind(self, joint: Joint, kind: Kind) -> Bool {
+  match kind {
+    :limit => true
+    :warning => @limits(joint).margin > 0
+    :flip => joint == wrist_joint
+  }
+}
+
+fn Arm.threshold(self, joint: Joint, kind: Kind, side: Side) -> Threshold {
+  limits = @limits(joint)
+  margin = match kind {
+    :limit => 0
+    :warning => limits.margin
+    :flip => @flip_band
+  }
+
+  // Each edge of the flip band is watched by itself, as if all that's behind it were the band.
+  boundary = match (kind, side) {
+    (:limit | :warning, :lower) => Boundary { angle: limits.min + margin, zone: :below }
+    (:limit | :warning, :upper) => Boundary { angle: limits.max - margin, zone: :above }
+    (:flip, :lower) => Boundary { angle: -margin, zone: :above }
+    (:flip, :upper) => Boundary { angle: margin, zone: :below }
+  }
+
+  Threshold { joint, kind, side, margin, boundary }
+}

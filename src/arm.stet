@@ -52,9 +52,25 @@ pub spec fn Arm.angle_of(self, joint: Joint, kind: Kind, side: Side) -> Int {
   }
 }
 
+// Whether a move from one angle to another has to make an `enter` event, in the user's terms.
+pub spec fn Arm.reaches(self, joint: Joint, kind: Kind, side: Side, from: Int, to: Int) -> Bool {
+  Limits { min, max, margin } = @limits(joint)
+  match (kind, side) {
+    (:limit, :lower) => from > min >= to
+    (:limit, :upper) => from < max <= to
+    (:warning, :lower) => margin > 0 and from > min + margin >= to
+    (:warning, :upper) => margin > 0 and from < max - margin <= to
+    (:flip, :lower) => joint == 5 and from < -@flip_band <= to
+    (:flip, :upper) => joint == 5 and from > @flip_band >= to
+  }
+}
+
 // Lists the thresholds in order of joint.
 pub fn Arm.thresholds(self) -> List<Threshold> {
   claim every threshold in result { @is_placed_right(threshold) }
+  claim every joint: Joint, kind: Kind, side: Side {
+    if @has_kind(joint, kind) { result.has(@threshold(joint, kind, side)) }
+  }
 
   var all = List<Threshold>()
   for joint in 1..=joint_count {
@@ -71,7 +87,7 @@ pub spec fn Arm.is_placed_right(self, threshold: Threshold) -> Bool {
   threshold.boundary.angle == @angle_of(threshold.joint, threshold.kind, threshold.side)
 }
 
-fn Arm.has_kind(self, joint: Joint, kind: Kind) -> Bool {
+pub fn Arm.has_kind(self, joint: Joint, kind: Kind) -> Bool {
   match kind {
     :limit => true
     :warning => @limits(joint).margin > 0
@@ -79,7 +95,7 @@ fn Arm.has_kind(self, joint: Joint, kind: Kind) -> Bool {
   }
 }
 
-fn Arm.threshold(self, joint: Joint, kind: Kind, side: Side) -> Threshold {
+pub fn Arm.threshold(self, joint: Joint, kind: Kind, side: Side) -> Threshold {
   limits = @limits(joint)
   margin = match kind {
     :limit => 0

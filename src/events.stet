@@ -1,5 +1,5 @@
 // Turns one log's samples into events.
-import ./arm { Arm, Joint, Kind, Threshold, joint_count }
+import ./arm { Arm, Joint, Kind, Side, Threshold, joint_count }
 import ./crossing { Angle, Crossing, Direction, Point, Watch, line_meets }
 import ./instant { Instant }
 
@@ -26,6 +26,11 @@ pub type Scanner { pub readonly arm: Arm, pub readonly last: Sample, watched: Li
       and each.watch.boundary == each.threshold.boundary
       and each.watch.last == @last.point(each.threshold.joint)
   }
+  claim every joint: Joint, kind: Kind, side: Side {
+    if @arm.has_kind(joint, kind) {
+      any each in @watched { each.threshold == @arm.threshold(joint, kind, side) }
+    }
+  }
 
 pub fn Scanner.new(arm: Arm, first: Sample) -> Scanner {
   claim result.arm == arm and result.last == first
@@ -45,6 +50,15 @@ pub spec fn is_exact(event: Event, arm: Arm, start: Sample, end: Sample) -> Bool
   line_meets(start.point(joint), end.point(joint), arm.angle_of(joint, kind, side), event.time)
 }
 
+spec fn has_entry(events: [Event], threshold: Threshold) -> Bool {
+  any event in events { event.threshold == threshold and event.direction is :enter }
+}
+
+spec fn enters(threshold: Threshold, start: Sample, end: Sample) -> Bool {
+  Threshold { joint, boundary, .. } = threshold
+  boundary.depth(start.point(joint).angle) < 0 <= boundary.depth(end.point(joint).angle)
+}
+
 // Moves on to the next sample, and returns the events on the way there, in order of time. Those at
 // the same moment are in order of joint.
 pub fn Scanner.advance(edit self, next: Sample) -> List<Event> {
@@ -52,8 +66,20 @@ pub fn Scanner.advance(edit self, next: Sample) -> List<Event> {
   claim @arm == old @arm and @last == next
   claim every event in result { is_exact(event, @arm, old @last, next) }
 
+  // No joint gets to a limit or into a warning margin, and the wrist doesn't get into or through
+  // the flip band, without an event.
+  claim every joint: Joint, kind: Kind, side: Side {
+    if @arm.reaches(joint, kind, side, (old @last).angles[joint - 1], next.angles[joint - 1]) {
+      has_entry(result, @arm.threshold(joint, kind, side))
+    }
+  }
+
   var events = List<Event>()
-  for edit each in @watched {
+  for at, edit each in @watched {
+    invariant every done in (old @watched)[..at] {
+      if enters(done.threshold, @last, next) { has_entry(events, done.threshold) }
+    }
+
     crossing = each.watch.advance(next.point(each.threshold.joint)) else continue
     if is_event(each.threshold.kind, crossing.direction) {
       events.push(event_of(each.threshold, crossing, @last, next))

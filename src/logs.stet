@@ -1,0 +1,75 @@
+// Reads a log's samples a line at a time, so that a log of any length can be scanned.
+import csv
+import ./crossing { Angle }
+import ./events { Sample }
+
+// Columns are found by name, and any others are ignored.
+data Row {
+  time: Int,
+  j1: Angle,
+  j2: Angle,
+  j3: Angle,
+  j4: Angle,
+  j5: Angle,
+  j6: Angle,
+  program: Text?,
+  line: Int?,
+}
+
+Row is csv.Csv
+
+// `line` counts the lines of the log file, from 1.
+pub data Damage { line: Int, message: Text }
+
+pub unique type Reader { rows: csv.LineReader, last_time: Int? = none }
+
+pub fn Reader.new() -> Reader { Reader { rows: csv.named_line_reader(',') } }
+
+// Returns the sample that this line completes. The header and blank lines complete none. Each
+// sample is later than the one before.
+pub fn Reader.add_line(edit self, line: [u8]) -> Sample? {
+  had_header = @has_header()
+  match @rows.add_line(line) {
+    :row => @sample()
+    :invalid(kind) => fail Damage { line: @rows.error_line(), message: "{kind.message()}" }
+    :need_input => {
+      if not had_header and @has_header() { @check_header() }
+      none
+    }
+  }
+}
+
+// Fails if the log is empty, or ends inside a quoted cell.
+pub fn Reader.finish(edit self) {
+  if @rows.end() is :invalid(kind) {
+    fail Damage { line: @rows.error_line(), message: "{kind.message()}" }
+  }
+
+  if not @has_header() { fail Damage { line: 1, message: "there's no header row" } }
+}
+
+fn Reader.has_header(self) -> Bool { not @rows.names.is_empty() }
+
+fn Reader.check_header(self) {
+  for name in csv.column_names<Row>() {
+    if not @rows.names.has(name) {
+      fail Damage { line: @rows.line, message: "the header has no column named {name}" }
+    }
+  }
+}
+
+fn Reader.sample(edit self) -> Sample {
+  Row { time, j1, j2, j3, j4, j5, j6, program, line } = @rows.decode<Row>() catch e {
+    fail Damage { line: e.line, message: "{e.column}: {e.message}" }
+  }
+
+  if @last_time is some(last) and time <= last {
+    fail Damage {
+      line: @rows.line,
+      message: "time {time} isn't later than the previous sample's, {last}",
+    }
+  }
+
+  @last_time = time
+  Sample { time, angles: [j1, j2, j3, j4, j5, j6], program, line }
+}

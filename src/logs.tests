@@ -1,0 +1,48 @@
+const header = "time,j1,j2,j3,j4,j5,j6,program,line\n"
+
+fn read_all(log: Str) -> List<Sample> {
+  var reader = Reader.new()
+  samples = log.lines().filter_map(line => reader.add_line(line))
+  reader.finish()
+  samples
+}
+
+fn damage(log: Str) -> Text {
+  _ = read_all(log) catch e { return "{e.line}: {e.message}" }
+  "none"
+}
+
+test "columns are found by name, and others are ignored" {
+  expect read_all(
+    "line,program,torque,j6,j5,j4,j3,j2,j1,time\n\n7,\"weld, left\",x,6,5,4,3,2,-1,50\n"
+  ) == [Sample { time: 50, angles: [-1, 2, 3, 4, 5, 6], program: "weld, left", line: 7 }]
+}
+
+test "a sample needn't have a program" {
+  expect read_all(header + "0,1,2,3,4,5,6,,\n")
+    == [Sample { time: 0, angles: [1, 2, 3, 4, 5, 6], program: none, line: none }]
+}
+
+test "a log needs a whole header, even if it has no samples" {
+  expect read_all(header).is_empty()
+  expect damage("") == "1: there's no header row"
+  expect damage("time,j1,j2,j3,j4,j6,program,line\n") == "1: the header has no column named j5"
+  expect damage("0,1,2,3,4,5,6,a,7\n") == "1: the header has no column named time"
+}
+
+test "times have to increase" {
+  expect damage(header + "5,0,0,0,0,0,0,a,1\n5,0,0,0,0,0,0,a,1\n")
+    == "3: time 5 isn't later than the previous sample's, 5"
+  expect damage(header + "5,0,0,0,0,0,0,a,1\n\n4,0,0,0,0,0,0,a,1\n")
+    == "4: time 4 isn't later than the previous sample's, 5"
+}
+
+test "a damaged row is refused" {
+  expect damage(header + "0,1.5,0,0,0,0,0,a,1\n") == "2: j1: must be a whole number"
+  expect damage(header + "0,0,,0,0,0,0,a,1\n") == "2: j2: is empty, but must be a whole number"
+  expect damage(header + "0,0,0,1000000000001,0,0,0,a,1\n")
+    == "2: j3: must be -1000000000000 to 1000000000000"
+  expect damage(header + "0,0,0,0,0\n")
+    == "2: a row has a different number of cells than the header"
+  expect damage(header + "0,0,0,0,0,0,0,\"a,1\n1,0,0,0,0,0,0,a,1\n") == "2: a quote isn't closed"
+}

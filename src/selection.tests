@@ -1,0 +1,125 @@
+import ./arm { Threshold }
+import ./crossing { Boundary }
+import ./instant { Instant }
+
+fn event_at(time: Instant) -> Event {
+  boundary = Boundary { angle: 100, zone: :above }
+  Event {
+    threshold: Threshold { joint: 4, kind: :limit, side: :upper, margin: 0, boundary },
+    direction: :enter,
+    time,
+    program: "weld_door",
+    line: 12,
+  }
+}
+
+const usual = event_at(Instant.between(0, 1000, 1, 3))
+
+fn outcome(file: Str, event: Event = usual) -> Text {
+  saved = parse(file) catch e { return "line {e.line} is invalid: {e.message}" }
+  is_picked = picks(saved, event) catch e {
+    return if e.obstacle is :lacks(name) { "line {e.line} lacks {name}" } else { "{e.obstacle}" }
+  }
+
+  if is_picked { "picked" } else { "passed over" }
+}
+
+test "the spec's filter" {
+  filter = `kind = "limit" and joint in (4, 6) and program starts_with "weld"`
+  expect outcome(filter) == "picked"
+  expect outcome(filter, Event { ..usual, program: "paint" }) == "passed over"
+  expect outcome(filter.replace("4", "5")) == "passed over"
+}
+
+test "every field can be tested" {
+  expect outcome(`side = "upper" and direction = "enter" and margin = 0 and line = 12`) == "picked"
+  jogged = Event { ..usual, program: none, line: none }
+  expect outcome("program = null and line = null", jogged) == "picked"
+  expect outcome(`program starts_with "weld" or line < 100`, jogged) == "passed over"
+}
+
+test "one matching filter is enough, and no filters pick nothing" {
+  expect outcome("\u{feff}# Wrists\r\n\r\njoint = 5\r\n  # Others\r\njoint = 4\r\n") == "picked"
+  expect outcome("# Nothing yet\n") == "passed over"
+}
+
+test "times are compared exactly" {
+  threes = "3".repeat(29)
+  expect outcome("time > 333.{threes}3 and time < 333.{threes}4") == "picked"
+  expect outcome("time in (333, 333.{threes}3)") == "passed over"
+  expect outcome("time = -4.75", event_at(Instant.between(-5, -4, 1, 4))) == "picked"
+  expect outcome(
+    "time < -0.{threes}3 and time > -0.{threes}4",
+    event_at(Instant.between(-1, 0, 2, 3)),
+  ) == "picked"
+  expect outcome(
+    "time > 9007199254740993",
+    event_at(Instant.between(9007199254740993, 9007199254740994, 1, 7)),
+  ) == "picked"
+}
+
+test "a time compares with a whole number as its fraction does" (time: Instant, offset: i8) {
+  number = i128(time.whole) + offset
+  event = event_at(time)
+  expect (outcome("time < {number}", event) == "picked") == (offset > 0)
+  expect (outcome("time = {number}", event) == "picked") == (offset == 0 and time.numerator == 0)
+}
+
+test "a filter that can't decide names the field that it lacks" {
+  expect outcome(
+    each("speed > 3", "3 < speed", "not speed", "speed in (1)", "speed = null", "speed.max = 1")
+  ) == "line 1 lacks speed"
+  expect outcome("(torque > 1 or joint = 4) and speed > 3") == "line 1 lacks speed"
+}
+
+test "another filter's match doesn't hide one that can't decide" {
+  expect outcome("true\n\nspeed > 3") == "line 3 lacks speed"
+}
+
+test "a missing field doesn't matter if the rest of the filter decides" {
+  expect outcome("speed > 3 or joint = 4") == "picked"
+  expect outcome("speed > 3 and joint = 5") == "passed over"
+}
+
+test "a comparison between different kinds of value can't decide" {
+  expect outcome(each(`joint = "4"`, `joint in (1, "4")`))
+    == `the field "joint" can't be compared in that way with a text`
+  expect outcome("time > 2027-01-07")
+    == `the field "time" can't be compared in that way with a date`
+}
+
+test "a filter that can't be read is refused" {
+  expect outcome("true\njoint = ") == "line 2 is invalid: expected a name or a value at byte 8"
+  expect outcome("^joint = 4")
+    == "line 1 is invalid: the filter is nested too deeply, or has a ^ that leads nowhere"
+  expect outcome(each("not time > 1e-31", "time in (1, 1e-31)"))
+    == "line 1 is invalid: a number has more than 30 digits after the point"
+}
+
+// Each of these is a place where `obstacle` relies on how the library evaluates a filter.
+test "whatever keeps a filter from deciding is found" {
+  operands = [
+    "joint",
+    "time",
+    "program",
+    "line",
+    "speed",
+    "1",
+    "1.5",
+    `"x"`,
+    "true",
+    "null",
+    "2027-01-07",
+  ]
+  (left, right) = (each(operands), each(operands))
+  filter = each(
+    "{left} = {right}",
+    "{left} <= {right}",
+    "{left} like {right}",
+    "{left} not in (2, {right})",
+  )
+  answer = outcome(filter, Event { ..usual, line: none })
+  if not answer.contains("invalid") {
+    expect (answer == "line 1 lacks speed") == filter.contains("speed")
+  }
+}

@@ -2,6 +2,7 @@
 import ./arm { Arm, Joint, Kind, Side, Threshold, joint_count }
 import ./crossing { Angle, Crossing, Direction, Point, Watch, line_meets }
 import ./instant { Instant }
+import ./pose { Pose }
 
 // `program` and `line` are none while no program is running, as when the arm is jogged by hand.
 pub data Sample { time: Int, angles: [Angle; joint_count], program: Text?, line: Int? }
@@ -16,6 +17,7 @@ pub data Event {
   time: Instant,
   program: Text?,
   line: Int?,
+  pose: Pose,
 }
 
 data Watched { threshold: Threshold, watch: Watch }
@@ -99,11 +101,13 @@ table is_event(kind: Kind, direction: Direction) -> Bool {
 // A sample's program and line hold until the next sample's time.
 fn event_of(threshold: Threshold, crossing: Crossing, start: Sample, end: Sample) -> Event {
   running = if crossing.time.whole < end.time { start } else { end }
+  share = crossing.time.share_of(start.time, end.time)
   Event {
     threshold,
     direction: crossing.direction,
     time: crossing.time,
     program: running.program,
     line: running.line,
+    pose: Pose.of(start.angles).toward(Pose.of(end.angles), share),
   }
 }

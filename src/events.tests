@@ -68,6 +68,21 @@ test "an event belongs to the program line that was running" {
     == ["800 p0 0", "1000 p1 1"]
 }
 
+test "an event has the whole arm's pose at that moment" {
+  epoch = 1_800_000_000_000_000
+  start = Sample { time: epoch, angles: [0, 10, -30, 0, 50, 7], program: none, line: none }
+  end = Sample { ..start, time: epoch + 1, angles: [90, 20, 60, -1, 50, 7] }
+  expect scan(test_arm, [start, end]).map(event => event.pose.rounded())
+    == [[80, 19, 50, -1, 50, 7]]
+}
+
+test "a pose has the event's own joint right on its threshold" (start: Sample, end: Sample) {
+  if start.time >= end.time { return }
+  for event in scan(test_arm, [start, end]) {
+    expect event.pose.rounded()[event.threshold.joint - 1] == event.threshold.boundary.angle
+  }
+}
+
 // The angles are few, so that samples often sit on a threshold.
 type SmallAngle = Int where -5 <= it <= 5
 type Gap = Int where 1 <= it <= 3

@@ -34,6 +34,14 @@ pub fn Instant.is_before(self, other: Instant) -> Bool {
   i128(@numerator) * other.denominator < i128(other.numerator) * @denominator
 }
 
+// Returns roughly how far this is from `start` to `end`, from 0 to 1. It subtracts before it
+// rounds, since a float can't hold a fraction of a microsecond in a time that's counted from 1970.
+pub fn Instant.share_of(self, start: Int, end: Int) -> F64 {
+  require start < end
+
+  (F64(i128(@whole) - start) + F64(@numerator) / F64(@denominator)) / F64(i128(end) - start)
+}
+
 // Writes "1500", or a sum in lowest terms such as "1333+1/3".
 pub Instant is Shown {
   fn text(self) -> Text {

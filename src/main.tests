@@ -20,10 +20,13 @@ const weld_log = columns
   + "4000,3000,0,0,175000,10000,0,weld_door,11\n"
   + "8000,3000,0,0,175000,-10000,0,park,1\n"
 
-const header = "log,time,joint,kind,side,direction,margin,program,line\n"
-const warning_row = "a.csv,1333+1/3,4,warning,upper,enter,5000,weld_door,10\n"
-const limit_row = "a.csv,2666+2/3,4,limit,upper,enter,0,weld_door,10\n"
-const flip_row = "a.csv,5400,5,flip,upper,enter,3000,weld_door,11\n"
+const header = "log,time,joint,kind,side,direction,margin,program,line,j1,j2,j3,j4,j5,j6\n"
+
+const warning_row =
+  "a.csv,1333+1/3,4,warning,upper,enter,5000,weld_door,10,1000,0,0,165000,10000,0\n"
+
+const limit_row = "a.csv,2666+2/3,4,limit,upper,enter,0,weld_door,10,2000,0,0,170000,10000,0\n"
+const flip_row = "a.csv,5400,5,flip,upper,enter,3000,weld_door,11,3000,0,0,175000,3000,0\n"
 
 // Runs a test's commands on a machine that starts with these files.
 fn with_tool(scene: fn()) {

@@ -3,12 +3,11 @@ import csv
 import printf
 import ./events { Event }
 
-pub const header = "log,time,joint,kind,side,direction,margin,program,line"
+pub const header = "log,time,joint,kind,side,direction,margin,program,line,j1,j2,j3,j4,j5,j6"
 
 pub fn row(log: Str, event: Event) -> Text {
   threshold = event.threshold
-  var writer = csv.Writer.for_programs(',', line_ending: :lf)
-  writer.write_row([
+  cells: List<Text> = [
     printf.replace_control_chars(log),
     "{event.time}",
     "{threshold.joint}",
@@ -18,7 +17,9 @@ pub fn row(log: Str, event: Event) -> Text {
     "{threshold.margin}",
     printf.replace_control_chars(event.program else ""),
     if event.line is some(line) { "{line}" } else { "" },
-  ])
+  ]
 
+  var writer = csv.Writer.for_programs(',', line_ending: :lf)
+  writer.write_row(cells + event.pose.rounded().map(angle => "{angle}"))
   writer.take_text().trim_suffix("\n")
 }

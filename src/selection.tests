@@ -1,6 +1,7 @@
 import ./arm { Threshold }
 import ./crossing { Boundary }
 import ./instant { Instant }
+import ./pose { Pose }
 
 fn event_at(time: Instant) -> Event {
   boundary = Boundary { angle: 100, zone: :above }
@@ -10,6 +11,7 @@ fn event_at(time: Instant) -> Event {
     time,
     program: "weld_door",
     line: 12,
+    pose: Pose.of([0, 0, 0, 100, 0, 0]),
   }
 }
 

@@ -29,8 +29,8 @@ time,j1,j2,j3,j4,j5,j6,program,line
 4000,3000,0,0,175000,10000,0,weld_door,11
 END
 cat > expected <<END
-log,time,joint,kind,side,direction,margin,program,line
-a.csv,2666+2/3,4,limit,upper,enter,0,weld_door,10
+log,time,joint,kind,side,direction,margin,program,line,j1,j2,j3,j4,j5,j6
+a.csv,2666+2/3,4,limit,upper,enter,0,weld_door,10,2000,0,0,170000,10000,0
 END
 echo 'kind = "limit" and joint in (4, 6) and program starts_with "weld"' > wrists
 echo 'speed > 3' > fast

@@ -1,0 +1,66 @@
+#!/usr/bin/env python3
+# Runs a long log through the built program, and compares every event with what Python's own
+# fractions give. The times count from 1970, and the last joint swings across its whole range.
+import csv
+import json
+import os
+import random
+import subprocess
+from fractions import Fraction
+
+SAMPLES = 300_000
+HUGE = 10**12
+FLIP_BAND = 3000
+limits = [(-170_000, 120_000, 5000)] * 5 + [(-HUGE + 2, HUGE - 2, 333_333_333_332)]
+
+# Thresholds are even and angles are odd, so no sample sits on one. The unit tests cover that.
+rng = random.Random(1)
+samples = []
+time, angles = 1_800_000_000_000_000, [1] * 6
+for index in range(SAMPLES):
+    time += rng.choice([1, 1000, 4000, 10**12])
+    angles = [max(-180_000, min(130_000, a + rng.randint(-9000, 9000))) | 1 for a in angles[:5]] + [
+        rng.randrange(-HUGE, HUGE) | 1 if index % 20 == 0 else angles[5]
+    ]
+    samples.append((time, angles, f"weld_{index // 1000}", index % 1000))
+
+with open("arm.json", "w") as file:
+    arm = {f"j{n}": dict(zip(["min", "max", "margin"], each)) for n, each in enumerate(limits, 1)}
+    json.dump({**arm, "flip_band": FLIP_BAND}, file)
+with open("filters", "w") as file:
+    file.write('joint != 2\nkind = "limit"\n')
+with open("log.csv", "w") as file:
+    file.write("time,j1,j2,j3,j4,j5,j6,program,line\n")
+    csv.writer(file).writerows([t, *angles, program, line] for t, angles, program, line in samples)
+
+# Each has a joint, a kind, a side, a margin, an angle, and whether a rising angle enters there.
+thresholds = [(5, "flip", "lower", FLIP_BAND, -FLIP_BAND, True)]
+thresholds += [(5, "flip", "upper", FLIP_BAND, FLIP_BAND, False)]
+for joint, (low, high, margin) in enumerate(limits, 1):
+    for kind, room in [("limit", 0), ("warning", margin)]:
+        thresholds.append((joint, kind, "lower", room, low + room, False))
+        thresholds.append((joint, kind, "upper", room, high - room, True))
+
+expected = []
+for (t0, start, program, line), (t1, end, _, _) in zip(samples, samples[1:]):
+    for joint, kind, side, room, angle, rising_enters in thresholds:
+        a0, a1 = start[joint - 1], end[joint - 1]
+        if (a0 < angle) == (a1 < angle):
+            continue
+        direction = "enter" if (a1 > a0) == rising_enters else "leave"
+        if (kind, direction) == ("flip", "leave") or (joint == 2 and kind != "limit"):
+            continue
+        share = Fraction(angle - a0, a1 - a0)
+        cells = [str(cell) for cell in (joint, kind, side, direction, room, program, line)]
+        pose = [a + (b - a) * share for a, b in zip(start, end)]
+        expected.append((t0 + (t1 - t0) * share, cells, pose))
+expected.sort()
+
+command = [os.environ["PROGRAM"], "--arm", "arm.json", "--filters", "filters", "log.csv"]
+output = subprocess.run(command, check=True, capture_output=True, text=True).stdout
+rows = list(csv.reader(output.splitlines()))[1:]
+assert len(rows) == len(expected) > 50_000, (len(rows), len(expected))
+for row, (time, cells, pose) in zip(rows, expected):
+    assert sum(map(Fraction, row[1].split("+"))) == time and row[2:9] == cells, (row, time, cells)
+    # Rounding moves an angle by up to a half, and floats by a thousandth more at the largest.
+    assert all(abs(int(a) - b) <= Fraction(501, 1000) for a, b in zip(row[9:], pose, strict=True))

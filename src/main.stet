@@ -86,7 +86,7 @@ fn report_error(exit_code: u8, message: Str) -> u8 {
 }
 
 fn main() -> u8 {
-  options = cli.read<Options>("limit-events") catch e { return cli.report(e) }
+  options = cli.read<Options>("limit-events", reject_repeats: true) catch e { return cli.report(e) }
   run(options) catch e {
     return match e {
       Failure(:undecided(message)) => report_error(1, message)

@@ -104,6 +104,11 @@ test "the command line needs an arm, filters and a log" with scenarios {
   })
 }
 
+test "a second file of filters is refused, so that the first isn't silently dropped"
+    with scenarios {
+  with_tool(() => { expect run_filters("true", "-f all a.csv").exit_code == 2 })
+}
+
 // Changes one byte of a valid file, or truncates the file there.
 test "a damaged file is either read or refused with a message" (position: u16, new_byte: u8?)
     with scenarios {

@@ -19,4 +19,23 @@
 3. A crossing is reported once, even when a sample sits exactly on the limit.
 4. An event is printed if some filter matches it, and only then.
 5. A filter that can't decide an event stops the run and names the field it lacks.
-6. A damaged input stops the run. It never passes for a log with no events.
+6. Input that can't be read stops the run. It never passes for a log with no events.
+
+## Other rules
+- Each log is scanned by itself, in the order given. Nothing is interpolated from one to the next.
+- Within a log, samples are joined by a straight line however long the gap, and across a change of
+  program. Angles don't wrap at 360 degrees.
+- A log's events are in order of time. Those at one moment between the same two samples are in order
+  of joint.
+- A joint that rests on a limit enters when it arrives. If it has been past, it leaves when it moves
+  off to the safe side. Coming back only as far as the limit isn't leaving.
+- A joint that's exactly on a limit at a log's first sample enters at that moment, unless the second
+  sample is on the safe side.
+- Every filter is asked about every event, so one that can't decide stops the run even if another
+  matches. An unknown field does no harm where the rest of its filter decides, or if there's no event.
+- A filter that compares values of different kinds, such as `joint = "4"`, can't decide either.
+- A file with no filters picks nothing.
+- A number in a filter has at most 30 digits after the point, which keeps comparisons with times exact.
+- An angle is within a billion degrees of zero, and a log's row is at most 1 MiB.
+- An arm is refused if a joint's two warnings meet or overlap, or if its flip band is 0.
+- Control characters in a program's or a log's name are printed as U+FFFD.

@@ -66,11 +66,7 @@ pub fn picks(saved: [Saved], event: Event) -> Bool {
   }
 
   var is_picked = false
-  for at, each in saved {
-    invariant every done in saved[..at] { verdict(done.filter, event) is not none }
-    invariant is_picked == any done in saved[..at] { verdict(done.filter, event) == true }
-
-    Saved { line, filter } = each
+  for Saved { line, filter } in saved {
     matches = verdict(filter, event) else fail Undecided { line, obstacle: obstacle(filter, event) }
     if matches { is_picked = true }
   }

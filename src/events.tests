@@ -1,4 +1,3 @@
-import arrays
 import ./arm { Limits }
 
 const limits = Limits { min: -100, max: 100, margin: 20 }
@@ -129,12 +128,8 @@ test "the events are those that a slow walk along the path finds" (first: Step, 
   var samples = List<Sample>(), time = -3
   for step in [first].list() + rest.first_items(6) {
     time += step.gap
-    samples.push(Sample {
-      time,
-      angles: arrays.map(step.angles, a => a),
-      program: none,
-      line: none,
-    })
+    [j1, j2, j3, j4, j5, j6] = step.angles
+    samples.push(Sample { time, angles: [j1, j2, j3, j4, j5, j6], program: none, line: none })
   }
 
   var expected = List<(Int, Int, Text)>()

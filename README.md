@@ -63,4 +63,5 @@ Only tested:
   margin, program, line and angles. The events are compared with a slow model, and a log of 300,000
   samples with Python's exact fractions.
 - The values that a filter sees, and that an undecided one stops the run and names the field.
-- Reading the three files, passing each sample and event along, and writing the rows.
+- Reading the three files, giving each joint its own limits and angles, passing each sample and event
+  along, and writing the rows.

@@ -96,6 +96,8 @@ pub fn Arm.has_kind(self, joint: Joint, kind: Kind) -> Bool {
 }
 
 pub fn Arm.threshold(self, joint: Joint, kind: Kind, side: Side) -> Threshold {
+  claim result.joint == joint and result.kind == kind and result.side == side
+
   limits = @limits(joint)
   margin = match kind {
     :limit => 0

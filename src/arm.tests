@@ -24,6 +24,15 @@ test "the fifth joint has the flip band too, and a margin of 0 turns warnings of
     == "limit below -50 (0), limit above 60 (0), flip above -5 (5), flip below 5 (5)"
 }
 
+// The claims find a joint's limits as the code does, so they wouldn't notice two that were swapped.
+test "each joint gets its own limits" {
+  joints =
+    [1, 2, 3, 4, 5, 6].map(n => "\"j{n}\": \{\"min\": -{n}0, \"max\": {n}00, \"margin\": {n}}")
+  arm = Arm.read("\{{joints.join(", ")}, \"flip_band\": 5}")
+  joint = each(1..=6)
+  expect arm.limits(joint) == Limits { min: -10 * joint, max: 100 * joint, margin: joint }
+}
+
 test "limits that make no sense are refused" {
   expect describe(arm_file(`{"min": 60, "max": -50, "margin": 0}`), 5)
     == `"j5": min must be below max`

@@ -53,6 +53,57 @@ test "only the events that some filter picks are printed, and each just once" wi
   })
 }
 
+// Between them, these events have every kind, side and direction. The last three are jogged by
+// hand.
+const varied_log = columns
+  + "0,-171000,0,0,0,10000,0,weld,7\n"
+  + "1000,-161000,0,0,0,10000,0,,\n"
+  + "2000,-161000,0,0,0,0,175000,park,0\n"
+
+const varied_rows: List<Text> = [
+  "a.csv,100,1,limit,lower,leave,0,weld,7,-170000,0,0,0,10000,0\n",
+  "a.csv,600,1,warning,lower,leave,5000,weld,7,-165000,0,0,0,10000,0\n",
+  "a.csv,1700,5,flip,upper,enter,3000,,,-161000,0,0,0,3000,122500\n",
+  "a.csv,1942+6/7,6,warning,upper,enter,5000,,,-161000,0,0,0,571,165000\n",
+  "a.csv,1971+3/7,6,limit,upper,enter,0,,,-161000,0,0,0,286,170000\n",
+]
+
+test "a filter sees each field as its row shows it" with scenarios {
+  cases: List<(Text, List<Int>)> = [
+    ("time > 1942.85", [3, 4]),
+    ("joint = 5", [2]),
+    (`kind = "limit"`, [0, 4]),
+    (`kind = "warning"`, [1, 3]),
+    (`kind = "flip"`, [2]),
+    (`side = "lower"`, [0, 1]),
+    (`side = "upper"`, [2, 3, 4]),
+    (`direction = "leave"`, [0, 1]),
+    (`direction = "enter"`, [2, 3, 4]),
+    ("margin = 0", [0, 4]),
+    ("margin = 3000", [2]),
+    ("margin = 5000", [1, 3]),
+    (`program = "weld" and line = 7`, [0, 1]),
+    ("program = null and line = null", [2, 3, 4]),
+    (`program = "" or line = 0`, []),
+  ]
+
+  with_tool(() => {
+    write_file("a.csv", varied_log)
+    for (filter, picked) in cases {
+      expect run_filters(filter)
+        == CommandResult { stdout: header + picked.map(index => varied_rows[index]).join("") }
+    }
+  })
+}
+
+test "a line of 0 is printed as 0, and not as a blank" with scenarios {
+  with_tool(() => {
+    write_file("a.csv", weld_log.replace("weld_door,11", "weld_door,0"))
+    expect run_filters("line = 0")
+      == CommandResult { stdout: header + flip_row.replace("weld_door,11", "weld_door,0") }
+  })
+}
+
 test "a filter that can't decide stops the run at that event" with scenarios {
   with_tool(() => {
     expect run_filters("true\njoint = 5 and speed > 3", "a.csv a.csv") == CommandResult {

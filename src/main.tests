@@ -132,6 +132,14 @@ test "a spreadsheet's log is read, and a program's name is safe to show" with sc
   })
 }
 
+test "a log's name is safe to show" with scenarios {
+  with_tool(() => {
+    write_file("a\u{1b},b.csv", weld_log)
+    expect run_filters("joint = 5", "a\u{1b},b.csv")
+      == CommandResult { stdout: header + flip_row.replace("a.csv", "\"a\u{fffd},b.csv\"") }
+  })
+}
+
 test "bad input stops the run, and the message says where it is" with scenarios {
   with_tool(() => {
     expect run_filters("true", "b.csv") == refusal("b.csv: no such file or folder", header)

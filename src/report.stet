@@ -6,8 +6,25 @@ import ./events { Event }
 pub const header = "log,time,joint,kind,side,direction,margin,program,line,j1,j2,j3,j4,j5,j6"
 
 pub fn row(log: Str, event: Event) -> Text {
+  var writer = csv.Writer.for_programs(',', line_ending: :lf)
+  writer.write_row(cells(log, event) + event.pose.rounded().map(angle => "{angle}"))
+  writer.take_text().trim_suffix("\n")
+}
+
+// The cells from `log` to `line`, in the header's order.
+fn cells(log: Str, event: Event) -> List<Text> {
+  claim result.size == 9
+  claim parsed_int(result[2]) == event.threshold.joint
+  claim result[3] == event.threshold.kind.name and result[4] == event.threshold.side.name
+  claim result[5] == event.direction.name
+  claim parsed_int(result[6]) == event.threshold.margin
+
+  // A blank program or line stays blank, and can't be taken for a real one.
+  claim if event.program is none { result[7] == "" }
+  claim if event.line is some(line) { parsed_int(result[8]) == line } else { result[8] == "" }
+
   threshold = event.threshold
-  cells: List<Text> = [
+  [
     printf.replace_control_chars(log),
     "{event.time}",
     "{threshold.joint}",
@@ -18,8 +35,4 @@ pub fn row(log: Str, event: Event) -> Text {
     printf.replace_control_chars(event.program else ""),
     if event.line is some(line) { "{line}" } else { "" },
   ]
-
-  var writer = csv.Writer.for_programs(',', line_ending: :lf)
-  writer.write_row(cells + event.pose.rounded().map(angle => "{angle}"))
-  writer.take_text().trim_suffix("\n")
 }

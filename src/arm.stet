@@ -37,7 +37,18 @@ pub data Threshold { joint: Joint, kind: Kind, side: Side, margin: Margin, bound
 
 pub fn Arm.read(file: [u8]) -> Arm { json.decode_strict<Arm>(file) }
 
-pub fn Arm.limits(self, joint: Joint) -> Limits { [@j1, @j2, @j3, @j4, @j5, @j6][joint - 1] }
+pub fn Arm.limits(self, joint: Joint) -> Limits {
+  claim result == match joint {
+    1 => @j1
+    2 => @j2
+    3 => @j3
+    4 => @j4
+    5 => @j5
+    else => @j6
+  }
+
+  [@j1, @j2, @j3, @j4, @j5, @j6][joint - 1]
+}
 
 // Where each kind of event happens, in the user's terms.
 pub spec fn Arm.angle_of(self, joint: Joint, kind: Kind, side: Side) -> Int {
@@ -68,6 +79,10 @@ pub spec fn Arm.reaches(self, joint: Joint, kind: Kind, side: Side, from: Int, t
 // Lists the thresholds in order of joint.
 pub fn Arm.thresholds(self) -> List<Threshold> {
   claim every threshold in result { @is_placed_right(threshold) }
+  claim every later in 0..result.size {
+    every earlier in 0..later { result[earlier].rank() < result[later].rank() }
+  }
+
   claim every joint: Joint, kind: Kind, side: Side {
     if @has_kind(joint, kind) { result.has(@threshold(joint, kind, side)) }
   }
@@ -83,8 +98,19 @@ pub fn Arm.thresholds(self) -> List<Threshold> {
   all
 }
 
+// A number that differs for each joint, kind and side, and rises with the joint.
+pub spec fn Threshold.rank(self) -> Int { 6 * @joint + 2 * Int(@kind) + Int(@side) }
+
+// Whether the arm has this threshold, at this angle, facing this way and with this margin.
 pub spec fn Arm.is_placed_right(self, threshold: Threshold) -> Bool {
-  threshold.boundary.angle == @angle_of(threshold.joint, threshold.kind, threshold.side)
+  Threshold { joint, kind, side, margin, boundary } = threshold
+  boundary.angle == @angle_of(joint, kind, side)
+    and (boundary.zone is :above) == if kind is :flip { side is :lower } else { side is :upper }
+    and match kind {
+      :limit => margin == 0
+      :warning => margin == @limits(joint).margin and margin > 0
+      :flip => margin == @flip_band and joint == 5
+    }
 }
 
 pub fn Arm.has_kind(self, joint: Joint, kind: Kind) -> Bool {

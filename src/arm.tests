@@ -24,7 +24,6 @@ test "the fifth joint has the flip band too, and a margin of 0 turns warnings of
     == "limit below -50 (0), limit above 60 (0), flip above -5 (5), flip below 5 (5)"
 }
 
-// The claims find a joint's limits as the code does, so they wouldn't notice two that were swapped.
 test "each joint gets its own limits" {
   joints =
     [1, 2, 3, 4, 5, 6].map(n => "\"j{n}\": \{\"min\": -{n}0, \"max\": {n}00, \"margin\": {n}}")

@@ -20,6 +20,9 @@ pub type Standing = clear | touching | past
 
 // Returns how far an angle is inside the zone. That's 0 on the boundary, and negative outside.
 pub fn Boundary.depth(self, angle: Angle) -> Int {
+  claim result.abs() == (angle - @angle).abs()
+  claim (result > 0) == if @zone is :above { angle > @angle } else { angle < @angle }
+
   match @zone {
     :above => angle - @angle
     :below => @angle - angle

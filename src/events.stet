@@ -8,6 +8,8 @@ import ./pose { Pose }
 pub data Sample { time: Int, angles: [Angle; joint_count], program: Text?, line: Int? }
 
 pub fn Sample.point(self, joint: Joint) -> Point {
+  claim result.time == @time and result.angle == @angles[joint - 1]
+
   Point { time: @time, angle: @angles[joint - 1] }
 }
 

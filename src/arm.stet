@@ -79,6 +79,10 @@ pub spec fn Arm.reaches(self, joint: Joint, kind: Kind, side: Side, from: Int, t
 // Lists the thresholds in order of joint.
 pub fn Arm.thresholds(self) -> List<Threshold> {
   claim every threshold in result { @is_placed_right(threshold) }
+  claim every threshold: Threshold {
+    if @is_placed_right(threshold) { result.has(threshold) }
+  }
+
   claim every later in 0..result.size {
     every earlier in 0..later { result[earlier].rank() < result[later].rank() }
   }

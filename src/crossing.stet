@@ -54,6 +54,7 @@ pub fn Watch.new(boundary: Boundary, first: Point) -> Watch {
 
 // Whether `time` is between two samples, and the straight line through them is at `angle` then.
 pub spec fn line_meets(start: Point, end: Point, angle: Int, time: Instant) -> Bool {
+  opaque
   start.time * time.denominator <= time.scaled() <= end.time * time.denominator
     and (end.angle - start.angle) * (time.scaled() - start.time * time.denominator)
       == (angle - start.angle) * (end.time - start.time) * time.denominator

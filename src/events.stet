@@ -1,6 +1,6 @@
 // Turns one log's samples into events.
 import ./arm { Arm, Joint, Kind, Side, Threshold, joint_count }
-import ./crossing { Angle, Crossing, Direction, Point, Watch, line_meets }
+import ./crossing { Angle, Crossing, Direction, Point, Standing, Watch, line_meets }
 import ./instant { Instant }
 import ./pose { Pose }
 
@@ -24,27 +24,38 @@ pub data Event {
 
 data Watched { threshold: Threshold, watch: Watch }
 
-pub type Scanner { pub readonly arm: Arm, pub readonly last: Sample, watched: List<Watched> }
+pub type Scanner {
+  pub readonly arm: Arm,
+  pub readonly last: Sample,
+  pub readonly earlier: ProofOnly<List<Sample>>,  // the log's samples before `last`
+  watched: List<Watched>,
+}
   claim every each in @watched {
     @arm.is_placed_right(each.threshold)
       and each.watch.boundary == each.threshold.boundary
       and each.watch.last == @last.point(each.threshold.joint)
+      and each.watch.standing == standing_at(each.threshold, @earlier, @last)
   }
-  claim every joint: Joint, kind: Kind, side: Side {
-    if @arm.has_kind(joint, kind) {
-      any each in @watched { each.threshold == @arm.threshold(joint, kind, side) }
+  claim every later in 0..@watched.size {
+    every at in 0..later {
+      @watched[at].threshold.rank() < @watched[later].threshold.rank()
+    }
+  }
+  claim every threshold: Threshold {
+    if @arm.is_placed_right(threshold) {
+      any each in @watched { each.threshold == threshold }
     }
   }
 
 pub fn Scanner.new(arm: Arm, first: Sample) -> Scanner {
-  claim result.arm == arm and result.last == first
+  claim result.arm == arm and result.last == first and result.earlier.size == 0
 
   watched = arm.thresholds().map(threshold => Watched {
     threshold,
     watch: Watch.new(threshold.boundary, first.point(threshold.joint)),
   })
 
-  Scanner { arm, last: first, watched }
+  Scanner { arm, last: first, earlier: proof_only([]), watched }
 }
 
 // Whether the event's joint, moving straight between two samples, is exactly at the limit, warning
@@ -58,16 +69,50 @@ spec fn has_entry(events: [Event], threshold: Threshold) -> Bool {
   any event in events { event.threshold == threshold and event.direction is :enter }
 }
 
-spec fn enters(threshold: Threshold, start: Sample, end: Sample) -> Bool {
-  Threshold { joint, boundary, .. } = threshold
-  boundary.depth(start.point(joint).angle) < 0 <= boundary.depth(end.point(joint).angle)
+// How far past a threshold its joint is at a sample. That's 0 on it, and negative short of it.
+pub spec fn depth_at(threshold: Threshold, sample: Sample) -> Int {
+  threshold.boundary.depth(sample.angles[threshold.joint - 1])
+}
+
+// Whether the latest of these samples that isn't exactly on the threshold is past it.
+pub spec fn was_past(threshold: Threshold, samples: [Sample]) -> Bool {
+  latest = samples.last() else return false
+  depth = depth_at(threshold, latest)
+  if depth == 0 { was_past(threshold, samples[..samples.size - 1]) } else { depth > 0 }
+}
+
+// The event that a threshold makes between two samples, if any, by the rules in NOTES.md. `earlier`
+// has the log's samples before `start`.
+pub spec fn due(threshold: Threshold, earlier: [Sample], start: Sample, end: Sample) -> Direction? {
+  (from, to) = (depth_at(threshold, start), depth_at(threshold, end))
+  starts_on_it = earlier.size == 0 and from == 0
+  has_been_past = from > 0 or (from == 0 and was_past(threshold, earlier))
+  if to >= 0 and (from < 0 or starts_on_it) {
+    :enter
+  } else if to < 0 and has_been_past and threshold.kind is not :flip {
+    :leave
+  } else {
+    none
+  }
+}
+
+// Where a threshold's `Watch` stands after these samples.
+spec fn standing_at(threshold: Threshold, earlier: [Sample], last: Sample) -> Standing {
+  depth = depth_at(threshold, last)
+  if depth > 0 or (depth == 0 and was_past(threshold, earlier)) {
+    :past
+  } else if depth < 0 or earlier.size == 0 {
+    :clear
+  } else {
+    :touching
+  }
 }
 
 // Moves on to the next sample, and returns the events on the way there, in order of time. Those at
 // the same moment are in order of joint.
 pub fn Scanner.advance(edit self, next: Sample) -> List<Event> {
   require @last.time < next.time
-  claim @arm == old @arm and @last == next
+  claim @arm == old @arm and @last == next and @earlier == old @earlier + [old @last]
   claim every event in result { is_exact(event, @arm, old @last, next) }
 
   // No joint gets to a limit or into a warning margin, and the wrist doesn't get into or through
@@ -78,10 +123,45 @@ pub fn Scanner.advance(edit self, next: Sample) -> List<Event> {
     }
   }
 
+  // The events are exactly those that are due: none is invented, dropped, reversed or repeated.
+  claim every event in result {
+    @arm.is_placed_right(event.threshold)
+      and due(event.threshold, old @earlier, old @last, next) == event.direction
+  }
+
+  claim every threshold: Threshold {
+    if @arm.is_placed_right(threshold)
+        and due(threshold, old @earlier, old @last, next) is not none {
+      any event in result { event.threshold == threshold }
+    }
+  }
+
+  claim result.all_distinct(event => event.threshold.rank())
+
   var events = List<Event>()
   for at, edit each in @watched {
     invariant every done in (old @watched)[..at] {
-      if enters(done.threshold, @last, next) { has_entry(events, done.threshold) }
+      if due(done.threshold, @earlier, @last, next) is not none {
+        any event in events { event.threshold == done.threshold }
+      }
+    }
+
+    invariant every event in events {
+      is_exact(event, @arm, @last, next)
+        and @arm.is_placed_right(event.threshold)
+        and due(event.threshold, @earlier, @last, next) == event.direction
+    }
+
+    invariant every event in events {
+      every left in at..@watched.size {
+        event.threshold.rank() < (old @watched)[left].threshold.rank()
+      }
+    }
+
+    invariant every later in 0..events.size {
+      every first in 0..later {
+        events[first].threshold.rank() < events[later].threshold.rank()
+      }
     }
 
     crossing = each.watch.advance(next.point(each.threshold.joint)) else continue
@@ -90,9 +170,32 @@ pub fn Scanner.advance(edit self, next: Sample) -> List<Event> {
     }
   }
 
+  prove every joint: Joint, kind: Kind, side: Side {
+    if @arm.reaches(joint, kind, side, @last.angles[joint - 1], next.angles[joint - 1]) {
+      has_entry(events, @arm.threshold(joint, kind, side))
+    }
+  } by {
+    entry_is_due(@arm, joint, kind, side, @earlier, @last, next)
+  }
+
+  @earlier = proof_only(@earlier + [@last])
   @last = next
   events.sort_with((a, b) => a.time.is_before(b.time))
   events
+}
+
+proof fn entry_is_due(
+  arm: Arm,
+  joint: Joint,
+  kind: Kind,
+  side: Side,
+  earlier: [Sample],
+  start: Sample,
+  end: Sample,
+) {
+  require arm.reaches(joint, kind, side, start.angles[joint - 1], end.angles[joint - 1])
+  claim arm.is_placed_right(arm.threshold(joint, kind, side))
+  claim due(arm.threshold(joint, kind, side), earlier, start, end) == :enter
 }
 
 table is_event(kind: Kind, direction: Direction) -> Bool {

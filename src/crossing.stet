@@ -66,6 +66,16 @@ pub fn Watch.advance(edit self, next: Point) -> Crossing? {
   claim @boundary == old @boundary and @last == next
   claim if result is some(crossing) { line_meets(old @last, next, @boundary.angle, crossing.time) }
 
+  // A joint that's on the boundary already crosses it at that sample, or not at all.
+  claim if result is some(crossing) {
+    crossing.time.is_at(old @last.time) == (old @last.angle == @boundary.angle)
+  }
+
+  claim if result is some(crossing) { old @last.time <= crossing.time.whole }
+  claim if result is some(crossing) and crossing.time.whole >= next.time {
+    crossing.time.is_at(next.time) and next.angle == @boundary.angle
+  }
+
   // A joint that gets to the boundary from outside, or goes right out from inside, is reported.
   claim if @boundary.depth(old @last.angle) < 0 <= @boundary.depth(next.angle) {
     result?.direction == :enter
@@ -107,6 +117,9 @@ fn meeting_time(start: Point, end: Point, angle: Angle) -> Instant {
   require start.time < end.time
   require min(start.angle, end.angle) <= angle <= max(start.angle, end.angle)
   claim line_meets(start, end, angle, result)
+  claim start.time <= result.whole and (result.whole < end.time or result.is_at(end.time))
+  claim result.is_at(start.time) == (angle == start.angle)
+  claim if result.is_at(end.time) { angle == end.angle }
 
   if angle == start.angle { return Instant.at(start.time) }
   Instant.between(

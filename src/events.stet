@@ -28,8 +28,15 @@ pub type Scanner {
   pub readonly arm: Arm,
   pub readonly last: Sample,
   pub readonly earlier: ProofOnly<List<Sample>>,  // the log's samples before `last`
+  pub readonly reported: ProofOnly<List<Event>>,  // all that `advance` has returned
   watched: List<Watched>,
 }
+  claim every event in @reported { is_behind(event, @earlier, @last) }
+  claim every threshold: Threshold {
+    if @arm.is_placed_right(threshold) and has_come_in(threshold, @earlier, @last) {
+      has_entry(@reported, threshold)
+    }
+  }
   claim every each in @watched {
     @arm.is_placed_right(each.threshold)
       and each.watch.boundary == each.threshold.boundary
@@ -49,13 +56,14 @@ pub type Scanner {
 
 pub fn Scanner.new(arm: Arm, first: Sample) -> Scanner {
   claim result.arm == arm and result.last == first and result.earlier.size == 0
+  claim result.reported.size == 0
 
   watched = arm.thresholds().map(threshold => Watched {
     threshold,
     watch: Watch.new(threshold.boundary, first.point(threshold.joint)),
   })
 
-  Scanner { arm, last: first, earlier: proof_only([]), watched }
+  Scanner { arm, last: first, earlier: proof_only([]), reported: proof_only([]), watched }
 }
 
 // Whether the event's joint, moving straight between two samples, is exactly at the limit, warning
@@ -108,6 +116,18 @@ spec fn standing_at(threshold: Threshold, earlier: [Sample], last: Sample) -> St
   }
 }
 
+// Whether the joint began the log short of the threshold or on it, and is now past it.
+spec fn has_come_in(threshold: Threshold, earlier: [Sample], last: Sample) -> Bool {
+  earlier.size > 0 and depth_at(threshold, earlier[0]) <= 0 and depth_at(threshold, last) >= 0
+}
+
+// Whether the scan has left this event behind. If it's right at the last sample, its joint has just
+// arrived on the threshold, and so can't cross again at that moment.
+spec fn is_behind(event: Event, earlier: [Sample], last: Sample) -> Bool {
+  event.time.whole < last.time
+    or (event.time.is_at(last.time) and standing_at(event.threshold, earlier, last) is :touching)
+}
+
 // Moves on to the next sample, and returns the events on the way there, in order of time. Those at
 // the same moment are in order of joint.
 pub fn Scanner.advance(edit self, next: Sample) -> List<Event> {
@@ -138,6 +158,23 @@ pub fn Scanner.advance(edit self, next: Sample) -> List<Event> {
 
   claim result.all_distinct(event => event.threshold.rank())
 
+  // Nothing in the whole log is reported twice: a threshold's events are at ever later moments.
+  claim identical(@reported, old @reported + result)
+  claim every event in result {
+    every before in old @reported {
+      if before.threshold == event.threshold { before.time.is_before(event.time) }
+    }
+  }
+
+  // Whatever it did on the way, a joint that began the log safe is never past a threshold unless
+  // its entry has been reported.
+  claim every threshold: Threshold {
+    if @arm.is_placed_right(threshold)
+        and depth_at(threshold, @earlier[0]) <= 0 < depth_at(threshold, next) {
+      has_entry(@reported, threshold)
+    }
+  }
+
   var events = List<Event>()
   for at, edit each in @watched {
     invariant every done in (old @watched)[..at] {
@@ -150,6 +187,12 @@ pub fn Scanner.advance(edit self, next: Sample) -> List<Event> {
       is_exact(event, @arm, @last, next)
         and @arm.is_placed_right(event.threshold)
         and due(event.threshold, @earlier, @last, next) == event.direction
+    }
+
+    invariant every event in events {
+      is_behind(event, @earlier + [@last], next)
+        and @last.time <= event.time.whole
+        and event.time.is_at(@last.time) == (depth_at(event.threshold, @last) == 0)
     }
 
     invariant every event in events {
@@ -181,6 +224,7 @@ pub fn Scanner.advance(edit self, next: Sample) -> List<Event> {
   @earlier = proof_only(@earlier + [@last])
   @last = next
   events.sort_with((a, b) => a.time.is_before(b.time))
+  @reported = proof_only(@reported + events)
   events
 }
 

@@ -11,6 +11,8 @@ pub data Instant { whole: Int, numerator: Int, denominator: Denominator }
 // The moment as one fraction, which is this number over its denominator.
 pub spec fn Instant.scaled(self) -> Int { @whole * @denominator + @numerator }
 
+pub spec fn Instant.is_at(self, time: Int) -> Bool { @whole == time and @numerator == 0 }
+
 pub fn Instant.at(time: Int) -> Instant { Instant { whole: time, numerator: 0, denominator: 1 } }
 
 // Returns the moment that's `part / total` of the way from `start` to `end`.

@@ -73,6 +73,23 @@ pub spec fn is_exact(event: Event, arm: Arm, start: Sample, end: Sample) -> Bool
   line_meets(start.point(joint), end.point(joint), arm.angle_of(joint, kind, side), event.time)
 }
 
+// Whether the event has the program and line of the latest sample at or before its moment.
+pub spec fn is_labeled(event: Event, start: Sample, end: Sample) -> Bool {
+  latest = if event.time.is_at(end.time) { end } else { start }
+  event.program == latest.program and event.line == latest.line
+}
+
+// Whether the events are in order of time, and those at one moment are in order of joint.
+pub spec fn is_in_order(events: [Event]) -> Bool {
+  every later in 0..events.size {
+    every at in 0..later {
+      (a, b) = (events[at], events[later])
+      a.time.is_before(b.time)
+        or (not b.time.is_before(a.time) and a.threshold.joint <= b.threshold.joint)
+    }
+  }
+}
+
 spec fn has_entry(events: [Event], threshold: Threshold) -> Bool {
   any event in events { event.threshold == threshold and event.direction is :enter }
 }
@@ -158,6 +175,14 @@ pub fn Scanner.advance(edit self, next: Sample) -> List<Event> {
 
   claim result.all_distinct(event => event.threshold.rank())
 
+  claim is_in_order(result)
+  claim every event in result { is_labeled(event, old @last, next) }
+
+  // A joint that was on the threshold already, as at the start of a log, crosses it right then.
+  claim every event in result {
+    if depth_at(event.threshold, old @last) == 0 { event.time.is_at((old @last).time) }
+  }
+
   // Nothing in the whole log is reported twice: a threshold's events are at ever later moments.
   claim identical(@reported, old @reported + result)
   claim every event in result {
@@ -185,6 +210,7 @@ pub fn Scanner.advance(edit self, next: Sample) -> List<Event> {
 
     invariant every event in events {
       is_exact(event, @arm, @last, next)
+        and is_labeled(event, @last, next)
         and @arm.is_placed_right(event.threshold)
         and due(event.threshold, @earlier, @last, next) == event.direction
     }
@@ -223,9 +249,29 @@ pub fn Scanner.advance(edit self, next: Sample) -> List<Event> {
 
   @earlier = proof_only(@earlier + [@last])
   @last = next
-  events.sort_with((a, b) => a.time.is_before(b.time))
+  sort_by_time(edit events)
   @reported = proof_only(@reported + events)
   events
+}
+
+fn sort_by_time(edit events: List<Event>) {
+  proved require every later in 0..events.size {
+    every at in 0..later { events[at].threshold.rank() < events[later].threshold.rank() }
+  }
+
+  claim is_permutation(events, old events) and is_in_order(events)
+
+  prove every a in events {
+    every b in events {
+      every c in events {
+        if a.time.is_before(c.time) { a.time.is_before(b.time) or b.time.is_before(c.time) }
+      }
+    }
+  } by {
+    instant.is_ordering(a.time, b.time, c.time)
+  }
+
+  events.sort_with((a, b) => a.time.is_before(b.time))
 }
 
 proof fn entry_is_due(

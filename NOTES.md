@@ -33,7 +33,9 @@
   sample is on the safe side.
 - Every filter is asked about every event, so one that can't decide stops the run even if another
   matches. An unknown field does no harm where the rest of its filter decides, or if there's no event.
-- A filter that compares values of different kinds, such as `joint = "4"`, can't decide either.
+- A filter that compares values of different kinds, such as `joint = "4"`, can't decide either. Nor
+  can one that looks inside a field, such as `joint.max = 1`. If there are several reasons, the message
+  gives the first that matters to the answer.
 - A file with no filters picks nothing.
 - A number in a filter has at most 30 digits after the point, which keeps comparisons with times exact.
 - An angle is within a billion degrees of zero, and a log's row is at most 1 MiB.

@@ -10,7 +10,7 @@ pub data Invalid { line: Int, message: Text }
 
 // The filter on this line couldn't say whether it matches an event.
 pub data Undecided { line: Int, obstacle: Obstacle }
-pub type Obstacle = lacks(Text) | mismatch(Operand, Operand)
+pub type Obstacle = lacks(Text) | has_no_parts(Text) | mismatch(Operand, Operand)
 
 // Reads one filter from each line that isn't blank or a comment.
 pub fn parse(file: Str) -> List<Saved> {
@@ -92,7 +92,7 @@ fn obstacle(filter: Filter, event: Event) -> Obstacle {
       :mismatch(operand, :value(value))
     }
     :is_null(operand) => lacking(operand, event) else panic("any value is null or isn't")
-    :exists(relation, _) => :lacks(relation.text)
+    :exists(relation, _) => lacking(:field(relation), event) else :has_no_parts(relation.text)
   }
 }
 
@@ -111,6 +111,7 @@ pub Obstacle is Shown {
         fields = record.Field.all.map(field => field.name).join(", ")
         "it lacks the field \"{name}\" (events have {fields})"
       }
+      :has_no_parts(name) => "it lacks any field inside \"{name}\", which is a single value"
       :mismatch(left, right) =>
         "{describe(left)} can't be compared in that way with {describe(right)}"
     }

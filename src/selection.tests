@@ -74,6 +74,11 @@ test "a filter that can't decide names the field that it lacks" {
   expect outcome("(torque > 1 or joint = 4) and speed > 3") == "line 1 lacks speed"
 }
 
+test "a field that the event has is never called lacking" {
+  expect outcome(each("joint.max = 1", "joint.any()", "joint.any(^line = 12)"))
+    == `it lacks any field inside "joint", which is a single value`
+}
+
 test "another filter's match doesn't hide one that can't decide" {
   expect outcome("true\n\nspeed > 3") == "line 3 lacks speed"
 }

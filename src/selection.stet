@@ -1,5 +1,5 @@
 // The engineers' saved filters, which decide what's printed.
-import filters { Filter, Operand, Value }
+import filters { Filter, Name, Operand, Value }
 import ./events { Event }
 import ./record
 
@@ -10,7 +10,7 @@ pub data Invalid { line: Int, message: Text }
 
 // The filter on this line couldn't say whether it matches an event.
 pub data Undecided { line: Int, obstacle: Obstacle }
-pub type Obstacle = lacks(Text) | has_no_parts(Text) | mismatch(Operand, Operand)
+pub type Obstacle = lacks(Name) | has_no_parts(Name) | mismatch(Operand, Operand)
 
 // Reads one filter from each line that isn't blank or a comment.
 pub fn parse(file: Str) -> List<Saved> {
@@ -65,6 +65,13 @@ pub fn picks(saved: [Saved], event: Event) -> Bool {
     result == any each in saved { verdict(each.filter, event) == true }
   }
 
+  // The failure points to a filter that can't decide, and gives a true reason.
+  claim if fails Undecided(failure) {
+    any each in saved {
+      each.line == failure.line and explains(failure.obstacle, each.filter, event)
+    }
+  }
+
   var is_picked = false
   for Saved { line, filter } in saved {
     matches = verdict(filter, event) else fail Undecided { line, obstacle: obstacle(filter, event) }
@@ -74,9 +81,38 @@ pub fn picks(saved: [Saved], event: Event) -> Bool {
   is_picked
 }
 
+spec fn is_lacking(operand: Operand) -> Bool {
+  operand is :field(name) and not record.is_field(name)
+}
+
+// Whether an obstacle is true of a test in the filter that's undecided, as is each group around it.
+// A test that uses a field which events lack has to be blamed on that field.
+spec fn explains(obstacle: Obstacle, filter: Filter, event: Event) -> Bool {
+  verdict(filter, event) is none and match filter {
+    :all_of(parts) | :any_of(parts) | :none_of(parts) => any part in parts {
+      explains(obstacle, part, event)
+    }
+    :compare(left, _, right) => blames(obstacle, left, right)
+    :one_of(operand, _) | :is_null(operand) => blames(obstacle, operand, operand)
+    :exists(relation, _) => blames(obstacle, :field(relation), :field(relation))
+  }
+}
+
+spec fn blames(obstacle: Obstacle, left: Operand, right: Operand) -> Bool {
+  match obstacle {
+    :lacks(name) => not record.is_field(name)
+      and (left is :field(a) and a == name or right is :field(b) and b == name)
+    :has_no_parts(name) => record.is_field(name) and left is :field(a) and a == name
+    :mismatch(_, _) => not is_lacking(left) and not is_lacking(right)
+  }
+}
+
 // Finds what keeps a filter from deciding. It looks only in the parts that are undecided, so it
 // never blames a field that the answer doesn't depend on.
 fn obstacle(filter: Filter, event: Event) -> Obstacle {
+  proved require verdict(filter, event) is none
+  claim explains(result, filter, event)
+
   match filter {
     :all_of(parts) | :any_of(parts) | :none_of(parts) => {
       part = parts.first_where(each => verdict(each, event) is none)
@@ -92,26 +128,24 @@ fn obstacle(filter: Filter, event: Event) -> Obstacle {
       :mismatch(operand, :value(value))
     }
     :is_null(operand) => lacking(operand, event) else panic("any value is null or isn't")
-    :exists(relation, _) => lacking(:field(relation), event) else :has_no_parts(relation.text)
+    :exists(relation, _) => lacking(:field(relation), event) else :has_no_parts(relation)
   }
 }
 
 fn lacking(operand: Operand, event: Event) -> Obstacle? {
-  if operand is :field(name) and record.field(event, name) is none {
-    :lacks(name.text)
-  } else {
-    none
-  }
+  if operand is :field(name) and record.field(event, name) is none { :lacks(name) } else { none }
 }
 
 pub Obstacle is Shown {
   fn text(self) -> Text {
+    claim if self is :lacks(name) { result.starts_with("it lacks the field \"{name.text}\"") }
+
     match self {
       :lacks(name) => {
         fields = record.Field.all.map(field => field.name).join(", ")
-        "it lacks the field \"{name}\" (events have {fields})"
+        "it lacks the field \"{name.text}\" (events have {fields})"
       }
-      :has_no_parts(name) => "it lacks any field inside \"{name}\", which is a single value"
+      :has_no_parts(name) => "it lacks any field inside \"{name.text}\", which is a single value"
       :mismatch(left, right) =>
         "{describe(left)} can't be compared in that way with {describe(right)}"
     }

@@ -20,7 +20,11 @@ const usual = event_at(Instant.between(0, 1000, 1, 3))
 fn outcome(file: Str, event: Event = usual) -> Text {
   saved = parse(file) catch e { return "line {e.line} is invalid: {e.message}" }
   is_picked = picks(saved, event) catch e {
-    return if e.obstacle is :lacks(name) { "line {e.line} lacks {name}" } else { "{e.obstacle}" }
+    return if e.obstacle is :lacks(name) {
+      "line {e.line} lacks {name.text}"
+    } else {
+      "{e.obstacle}"
+    }
   }
 
   if is_picked { "picked" } else { "passed over" }
@@ -129,4 +133,60 @@ test "whatever keeps a filter from deciding is found" {
   if not answer.contains("invalid") {
     expect (answer == "line 1 lacks speed") == filter.contains("speed")
   }
+}
+
+// Tests of the `usual` event, and what comes of each as a whole filter.
+table Probe | filter: Str       | answer: Str {
+  matching  | "joint in (4, 6)" | "picked"
+  differing | `kind = "flip"`   | "passed over"
+  speed     | "speed > 3"       | "line 1 lacks speed"
+  torque    | "torque.max = 1"  | "line 1 lacks torque"
+  mismatch  | "side < 1"        | `the field "side" can't be compared in that way with a number`
+}
+
+type Formula = probe(Probe) | negated(Formula) | both(Formula, Formula) | either(Formula, Formula)
+
+fn written(formula: Formula) -> Text {
+  match formula {
+    :probe(probe) => probe.filter
+    :negated(inner) => "not ({written(inner)})"
+    :both(left, right) => "({written(left)}) and ({written(right)})"
+    :either(left, right) => "({written(left)}) or ({written(right)})"
+  }
+}
+
+// A model of `outcome`, in three-valued logic.
+fn modeled(formula: Formula) -> Text {
+  match formula {
+    :probe(probe) => probe.answer
+    :negated(inner) => match modeled(inner) {
+      "picked" => "passed over"
+      "passed over" => "picked"
+      else => modeled(inner)
+    }
+    :both(left, right) => joined(modeled(left), modeled(right), "passed over", "picked")
+    :either(left, right) => joined(modeled(left), modeled(right), "picked", "passed over")
+  }
+}
+
+fn joined(left: Str, right: Str, deciding: Str, neutral: Str) -> Text {
+  if right == deciding or left == neutral { right } else { left }
+}
+
+// The claims only cover the calls that return, so this also shows that `obstacle` doesn't panic.
+test "a filter decides if it can, and otherwise gives the first reason" (formula: Formula) {
+  expect outcome(written(formula)) == modeled(formula)
+}
+
+// The library gives up on a filter that's too deep, which would leave no field to blame.
+test "every filter that's shallow enough to be read can be evaluated" {
+  var filter = copy each(Probe.matching, :speed).filter, depth = 0
+  expected = outcome(filter)
+  while not outcome(filter).contains("invalid") {
+    expect outcome(filter) == expected
+    filter = if depth % 2 == 0 { "true and ({filter})" } else { "false or ({filter})" }
+    depth += 1
+  }
+
+  expect depth > 20
 }

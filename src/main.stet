@@ -25,6 +25,10 @@ type Failure = undecided(Text) | bad_input(Text)
 
 // An event is printed only if the filters pick it.
 claim before print_event(_, event) { last selection.picks(event: event) returned true }
+
+// A filter that can't decide stops the run: nothing more is read, asked or printed.
+claim before logs.Reader.add_line(_, _) { selection.picks never failed }
+claim before selection.picks(_, _) { selection.picks never failed }
 claim never uses Console except [print_header, print_event, cli.read, cli.report]
 
 fn print_header() { Console.print(report.header) }
@@ -60,6 +64,9 @@ fn each_event<E>(log: cli.FileOrDash, arm: Arm, handle: fn(Event) fails E) {
 
 fn run(options: Options) {
   claim after selection.picks(_, event) returned true { print_event(event: event) called }
+  claim every selection.picks(_, _) failed undecided {
+    fails Failure(:undecided(message)) and message.ends_with("{undecided.obstacle}")
+  }
 
   arm = read_arm(options.arm)
   saved = read_filters(options.filters)
@@ -86,6 +93,9 @@ fn report_error(exit_code: u8, message: Str) -> u8 {
 }
 
 fn main() -> u8 {
+  claim if selection.picks failed _ { result == 1 }
+  claim after run(_) failed Failure(:undecided(message)) { report_error(1, message) called }
+
   options = cli.read<Options>("limit-events", reject_repeats: true) catch e { return cli.report(e) }
   run(options) catch e {
     return match e {

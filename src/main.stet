@@ -47,13 +47,56 @@ fn read_filters(file: cli.File) -> List<Saved> {
   }
 }
 
-// Calls `handle` with each of a log's events, as soon as it's found.
-fn each_event<E>(log: cli.FileOrDash, arm: Arm, handle: fn(Event) fails E) {
+fn print_picked(events: [Event], saved: [Saved], filters: cli.File, log: cli.FileOrDash) {
+  claim after selection.picks(_, event) returned true { print_event(event: event) called }
+  claim every selection.picks(_, _) failed undecided {
+    fails Failure(:undecided(message)) and message.ends_with("{undecided.obstacle}")
+  }
+
+  // The filters are asked about each event once, and each pick is printed once.
+  claim if succeeds {
+    every event in events { selection.picks(event: event) called }
+  }
+
+  claim if succeeds { selection.picks.calls.size == events.size }
+  claim if succeeds {
+    print_event.calls.size == selection.picks.calls.count(call => call.result == true)
+  }
+
+  for event in events {
+    is_picked = selection.picks(saved, event) catch e {
+      what = "the {event.threshold.kind.name} event of joint {event.threshold.joint} at time {event.time} in {log.text()}"
+      fail Failure.undecided(
+        "{filters.text()}:{e.line}: this filter can't decide {what}: {e.obstacle}"
+      )
+    }
+
+    if is_picked { print_event(log.text(), event) }
+  }
+}
+
+// Prints each of a log's picked events, as soon as it's found.
+fn scan_log(log: cli.FileOrDash, arm: Arm, saved: [Saved], filters: cli.File) {
   var reader = logs.Reader.new(), scanner: Scanner? = none
   io.reader_or_stdin(log.path()).each_line(line => {
+    // Each line is read, its sample is scanned, and the events are passed on once.
+    claim logs.Reader.add_line(line: line) called
+    claim after logs.Reader.add_line(_, _) returned some(sample) {
+      if old scanner is none {
+        Scanner.new(first: sample) called
+      } else {
+        Scanner.advance(next: sample) called
+      }
+    }
+
+    claim (scanner is not none)
+      == (old scanner is not none or logs.Reader.add_line returned some(_))
+    claim after Scanner.advance(_, _) returned found { print_picked(events: found) called }
+    claim print_picked.calls.size <= 1
+
     sample = reader.add_line(line) else return
     if edit scanner is some(started) {
-      for event in started.advance(sample) { handle(event) }
+      print_picked(started.advance(sample), saved, filters, log)
     } else {
       scanner = Scanner.new(arm, sample)
     }
@@ -68,20 +111,18 @@ fn run(options: Options) {
     fails Failure(:undecided(message)) and message.ends_with("{undecided.obstacle}")
   }
 
+  // Every log is read to its end, with the arm and the filters that were read.
+  claim if succeeds { logs.Reader.finish.calls.size == options.logs.size }
+  claim before Scanner.new(scanned, _) { last Arm.read returned read and scanned == read }
+  claim before selection.picks(asked, _) {
+    last selection.parse returned read and identical(asked, read)
+  }
+
   arm = read_arm(options.arm)
   saved = read_filters(options.filters)
   print_header()
   for log in options.logs {
-    each_event(log, arm, event => {
-      is_picked = selection.picks(saved, event) catch e {
-        what = "the {event.threshold.kind.name} event of joint {event.threshold.joint} at time {event.time} in {log.text()}"
-        fail Failure.undecided(
-          "{options.filters.text()}:{e.line}: this filter can't decide {what}: {e.obstacle}"
-        )
-      }
-
-      if is_picked { print_event(log.text(), event) }
-    }) catch logs.Damage(e) {
+    scan_log(log, arm, saved, options.filters) catch logs.Damage(e) {
       fail Failure.bad_input("{log.text()}:{e.line}: {e.message}")
     }
   }
@@ -94,6 +135,12 @@ fn report_error(exit_code: u8, message: Str) -> u8 {
 
 fn main() -> u8 {
   claim if selection.picks failed _ { result == 1 }
+
+  // Input that can't be read never passes for a log with no events.
+  claim if logs.Reader.add_line failed _ or logs.Reader.finish failed _ { result == 2 }
+  claim if Arm.read failed _ or selection.parse failed _ { result == 2 }
+  claim if io.read failed _ or io.read_text failed _ or io.reader_or_stdin failed _ { result == 2 }
+  claim if io.Reader.each_line failed _ { result != 0 }
   claim after run(_) failed Failure(:undecided(message)) { report_error(1, message) called }
 
   options = cli.read<Options>("limit-events", reject_repeats: true) catch e { return cli.report(e) }

@@ -155,6 +155,18 @@ test "bad input stops the run, and the message says where it is" with scenarios 
   })
 }
 
+test "a file that's missing or cut short stops the run, even with good logs after it"
+    with scenarios {
+  with_tool(() => {
+    expect run_command("-a gone -f all a.csv") == refusal("gone: no such file or folder")
+    expect run_command("-a arm.json -f gone a.csv") == refusal("gone: no such file or folder")
+
+    write_file("cut.csv", columns + "0,0,0,0,0,0,0,\"weld")
+    expect run_filters("joint = 5", "a.csv cut.csv a.csv")
+      == refusal("cut.csv:2: a quote isn't closed", header + flip_row)
+  })
+}
+
 test "the command line needs an arm, filters and a log" with scenarios {
   with_tool(() => {
     expect run_command(each("-a arm.json -f all", "-a arm.json a.csv", "-f all a.csv")).exit_code

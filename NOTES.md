@@ -37,6 +37,7 @@
   can one that looks inside a field, such as `joint.max = 1`. If there are several reasons, the message
   gives the first that matters to the answer.
 - A file with no filters picks nothing.
+- Lines end in LF or CR LF. A log or a file of filters whose lines end in CR alone is refused.
 - A number in a filter has at most 30 digits after the point, which keeps comparisons with times exact.
 - An angle is within a billion degrees of zero, and a log's row is at most 1 MiB.
 - An arm is refused if a joint's two warnings meet or overlap, or if its flip band is 0.

@@ -17,6 +17,12 @@ pub fn parse(file: Str) -> List<Saved> {
   var saved = List<Saved>()
   for index, text in file.trim_prefix("\u{feff}").lines() {
     line = index + 1
+
+    // If a file's lines ended in CR alone, a comment at its top would hide all of its filters.
+    if text.trim().has('\r') {
+      fail Invalid { line, message: "a CR isn't followed by an LF" }
+    }
+
     if text.is_blank() or text.trim().starts_with("#") { continue }
     filter = filters.parse(text) catch e { fail Invalid { line, message: e.public_message() } }
     if filter.paths() is none {

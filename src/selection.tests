@@ -107,6 +107,10 @@ test "a filter that can't be read is refused" {
     == "line 1 is invalid: a number has more than 30 digits after the point"
 }
 
+test "a file whose lines end in CR alone is refused, and not taken for one long comment" {
+  expect outcome("# Wrists\rjoint = 4\r") == "line 1 is invalid: a CR isn't followed by an LF"
+}
+
 // Each of these is a place where `obstacle` relies on how the library evaluates a filter.
 test "whatever keeps a filter from deciding is found" {
   operands = [

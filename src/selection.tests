@@ -1,3 +1,4 @@
+import big { Integer }
 import ./arm { Threshold }
 import ./crossing { Boundary }
 import ./instant { Instant }
@@ -71,6 +72,56 @@ test "a time compares with a whole number as its fraction does" (time: Instant, 
   expect (outcome("time = {number}", event) == "picked") == (offset == 0 and time.numerator == 0)
 }
 
+type Places = Int where 0 <= it <= 30
+
+// Compares a time in every way with the numbers around it that have this many digits after the
+// point. The right answers come from multiplying out both fractions.
+fn expect_exact_comparisons(time: Instant, places: Places) {
+  denominator = Integer.from_int(time.denominator)
+  scaled =
+    denominator.mul_int(time.whole).add_int(time.numerator).mul(Integer.from_int(10).pow(places))
+  below = (scaled.div_rem_floor(denominator) else panic("a denominator isn't 0")).quotient
+  event = event_at(time)
+  for offset in -1..=1 {
+    units = below.add_int(offset)
+    order = scaled.compare(units.mul(denominator))
+    digits = "{units.abs()}".pad_start(places + 1, '0')
+    (sign, point) = (if units.negative { "-" } else { "" }, digits.size - places)
+    number = "{sign}{digits[..point]}.{digits[point..]}".trim_suffix(".")
+    cases: List<(Text, Bool)> = [
+      ("time < {number}", order < 0),
+      ("time <= {number}", order <= 0),
+      ("time = {number}", order == 0),
+      ("time != {number}", order != 0),
+      ("time >= {number}", order >= 0),
+      ("time > {number}", order > 0),
+      ("time in ({number})", order == 0),
+      ("{units}e-{places} < time", order > 0),
+    ]
+
+    for (filter, holds) in cases {
+      expect (filter, outcome(filter, event))
+        == (filter, if holds { "picked" } else { "passed over" })
+    }
+  }
+}
+
+test "a time compares with a decimal number as its fraction does" (time: Instant, places: Places) {
+  expect_exact_comparisons(time, places)
+  expect_exact_comparisons(time, 30)
+}
+
+// A fraction over 2 to the n has exactly n digits after the point, which drawn times seldom do.
+test "so does a time whose digits end at the last that a filter can have, or near it" {
+  whole = each(Int.min_value(), -1, 0, 1_800_000_000_000_000, Int.max_value())
+  denominator = each(2, 1 << 29, 1 << 30, 1 << 31, 1 << 42)
+  for numerator in [0, 1, denominator - 1] {
+    for places in [0, 1, 29, 30] {
+      expect_exact_comparisons(Instant { whole, numerator, denominator }, places)
+    }
+  }
+}
+
 test "a filter that can't decide names the field that it lacks" {
   expect outcome(
     each("speed > 3", "3 < speed", "not speed", "speed in (1)", "speed = null", "speed.max = 1")
@@ -103,8 +154,14 @@ test "a filter that can't be read is refused" {
   expect outcome("true\njoint = ") == "line 2 is invalid: expected a name or a value at byte 8"
   expect outcome("^joint = 4")
     == "line 1 is invalid: the filter is nested too deeply, or has a ^ that leads nowhere"
-  expect outcome(each("not time > 1e-31", "time in (1, 1e-31)"))
-    == "line 1 is invalid: a number has more than 30 digits after the point"
+  expect outcome(
+    each(
+      "not time > 1e-31",
+      "time in (1, 1e-31)",
+      "1e-31 < time",
+      "true or joint = 4 and time > 1.{"0".repeat(30)}1",
+    )
+  ) == "line 1 is invalid: a number has more than 30 digits after the point"
 }
 
 test "a file whose lines end in CR alone is refused, and not taken for one long comment" {

@@ -37,6 +37,7 @@ pub type Scanner {
       has_entry(@reported, threshold)
     }
   }
+  // Each of the arm's thresholds is watched once, and each watch is up to date.
   claim every each in @watched {
     @arm.is_placed_right(each.threshold)
       and each.watch.boundary == each.threshold.boundary
@@ -133,7 +134,7 @@ spec fn standing_at(threshold: Threshold, earlier: [Sample], last: Sample) -> St
   }
 }
 
-// Whether the joint began the log short of the threshold or on it, and is now past it.
+// Whether the joint began the log short of the threshold or on it, and is now on it or past it.
 spec fn has_come_in(threshold: Threshold, earlier: [Sample], last: Sample) -> Bool {
   earlier.size > 0 and depth_at(threshold, earlier[0]) <= 0 and depth_at(threshold, last) >= 0
 }
@@ -227,12 +228,6 @@ pub fn Scanner.advance(edit self, next: Sample) -> List<Event> {
       }
     }
 
-    invariant every later in 0..events.size {
-      every first in 0..later {
-        events[first].threshold.rank() < events[later].threshold.rank()
-      }
-    }
-
     crossing = each.watch.advance(next.point(each.threshold.joint)) else continue
     if is_event(each.threshold.kind, crossing.direction) {
       events.push(event_of(each.threshold, crossing, @last, next))
@@ -254,6 +249,7 @@ pub fn Scanner.advance(edit self, next: Sample) -> List<Event> {
   events
 }
 
+// The sort is stable, so events at one moment stay in order of joint.
 fn sort_by_time(edit events: List<Event>) {
   proved require every later in 0..events.size {
     every at in 0..later { events[at].threshold.rank() < events[later].threshold.rank() }
@@ -261,19 +257,19 @@ fn sort_by_time(edit events: List<Event>) {
 
   claim is_permutation(events, old events) and is_in_order(events)
 
+  // The sort needs `is_before` to be a true ordering.
   prove every a in events {
     every b in events {
       every c in events {
         if a.time.is_before(c.time) { a.time.is_before(b.time) or b.time.is_before(c.time) }
       }
     }
-  } by {
-    instant.is_ordering(a.time, b.time, c.time)
   }
 
   events.sort_with((a, b) => a.time.is_before(b.time))
 }
 
+// `due` owes an entry wherever `Arm.reaches` does.
 proof fn entry_is_due(
   arm: Arm,
   joint: Joint,

@@ -36,12 +36,6 @@ pub fn Instant.is_before(self, other: Instant) -> Bool {
   i128(@numerator) * other.denominator < i128(other.numerator) * @denominator
 }
 
-// Any moment comes after `early` or before `late`, which is what a sort needs of `is_before`.
-pub proof fn is_ordering(early: Instant, other: Instant, late: Instant) {
-  require early.is_before(late)
-  claim early.is_before(other) or other.is_before(late)
-}
-
 // Returns roughly how far this is from `start` to `end`, from 0 to 1. It subtracts before it
 // rounds, since a float can't hold a fraction of a microsecond in a time that's counted from 1970.
 pub fn Instant.share_of(self, start: Int, end: Int) -> F64 {

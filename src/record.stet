@@ -146,18 +146,16 @@ fn places_of(numerator: Int, denominator: Denominator) -> Text {
   digits
 }
 
+// A text that's put together as `decimal_text` does it has the value of its parts.
 proof fn reads_back(text: [u8], is_negative: Bool, whole: Int, places: [u8]) {
   require whole >= 0, places.size == 31, are_digits(places)
   require text
     == (if is_negative { "-" } else { "" }).bytes + signed_decimal(whole) + ['.'] + places
   claim units_in(text)
     == (if is_negative { -1 } else { 1 }) * (whole * 10.power(31) + value_of_digits(places, 10))
-
-  decimal_back(whole)
-  prove text[Int(is_negative)..text.size - 32] == signed_decimal(whole)
-  prove text[text.size - 31..] == places
 }
 
+// Marking the digits that were cut off keeps a positive time on the same side of any number.
 proof fn compares_alike(
   whole: Int,
   numerator: Int,

@@ -92,7 +92,6 @@ spec fn is_lacking(operand: Operand) -> Bool {
 }
 
 // Whether an obstacle is true of a test in the filter that's undecided, as is each group around it.
-// A test that uses a field which events lack has to be blamed on that field.
 spec fn explains(obstacle: Obstacle, filter: Filter, event: Event) -> Bool {
   verdict(filter, event) is none and match filter {
     :all_of(parts) | :any_of(parts) | :none_of(parts) => any part in parts {
@@ -104,6 +103,7 @@ spec fn explains(obstacle: Obstacle, filter: Filter, event: Event) -> Bool {
   }
 }
 
+// A test that uses a field which events lack has to be blamed on such a field.
 spec fn blames(obstacle: Obstacle, left: Operand, right: Operand) -> Bool {
   match obstacle {
     :lacks(name) => not record.is_field(name)

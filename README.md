@@ -47,21 +47,47 @@ The output also has the log's name, and all six angles at that moment, rounded t
 degree. [NOTES.md](NOTES.md) has the edge cases.
 
 ## What's proved, and what's tested
-Proved, for any arm and any samples:
+The proofs start from the arm, samples and filters as they were read, and end at the cells of a row.
+They cover runs that don't panic. A *threshold* is a limit, a warning or an edge of the flip band.
+
+Proved of the events, for any arm and any samples:
 - An event's time lies between its two samples, and the straight line through them is exactly on the
-  limit, warning or edge then.
-- A joint that's short of a limit, warning or edge at one sample, and on or past it at the next,
-  makes an `enter` event.
-- Following one joint past one limit, two steps in a row never report the same moment, even when the
-  sample that they share is exactly on it. That each limit is followed only once is tested.
-- An event is printed if the filters pick it, and only then. They pick it when all of them can
-  decide and at least one matches. If one can't decide, the event isn't printed and the answer is a
-  failure.
+  threshold then.
+- The events are exactly those that [NOTES.md](NOTES.md) describes. No `enter` or `leave` is missed,
+  invented or reversed, even if a joint touches a limit, rests on it or starts on it.
+- No crossing in a log is reported twice, even when a sample sits exactly on the threshold.
+- A joint that wasn't past a threshold when the log began is never past it without an `enter` event.
+- Each event has the right margin, program and line. The events between two samples are in order of
+  time, and then of joint.
+
+Proved of the filters:
+- A filter sees the event's own value for each field in the table above, and no other field.
+- For a time with a fraction, it's given digits that are below, equal to or above any number of up to
+  30 places just as the exact time is. Reading and comparing those digits is only tested.
+- The filters pick an event when all of them can decide and at least one matches.
+- If one can't decide, no more is read or printed, and the exit code is 1. The message gives a reason
+  from a test that leaves the filter undecided. If that test uses a field which the event lacks, it
+  names such a field, and it never gives that reason for a field that the event has.
+
+Proved of the command:
+- Each sample that's read is scanned, and the filters are asked about each event. An event is printed
+  if they pick it, just once, and only then.
+- A row has the event's own joint, kind, side, direction, margin and line. A blank program or line
+  stays blank.
+- If a file can't be opened or its reader refuses it, the exit code is 2. If a log can't be read to
+  its end, it isn't 0.
 
 Only tested:
-- That `leave` events reach the output, that there are no extra events, their order, and their
-  margin, program, line and angles. The events are compared with a slow model, and a log of 300,000
-  samples with Python's exact fractions.
-- The values that a filter sees, and that an undecided one stops the run and names the field.
-- Reading the three files, giving each joint its own limits and angles, passing each sample and event
-  along, and writing the rows.
+- Reading the three files: which ones are refused, and that each column, limit and filter is read
+  as it's written. That includes refusing a filter's number with over 30 places.
+- What the `filters` library's tests, `and`, `or` and `not` mean, and that a reason is always found for
+  a filter that can't decide. Nested filters are compared with a model, and comparisons of times
+  with big integers.
+- The six angles of an event, which are worked out in floats.
+- Writing a row's time, program and log name, quoting its cells, and printing rows and messages in
+  order.
+- The events are also compared with a slow model, and a log of 300,000 samples with Python's exact
+  fractions.
+
+Checked as it runs: that each sample is later than the one before. The log's reader refuses one that
+isn't, and the scanner checks again.

@@ -167,6 +167,22 @@ test "a file that's missing or cut short stops the run, even with good logs afte
   })
 }
 
+// The whole row would end in 171000, with joint 4 still past its limit.
+test "a log that ends in the middle of an angle is refused" with scenarios {
+  with_tool(() => {
+    write_file(
+      "a.csv",
+      "program,line,time,j1,j2,j3,j5,j6,j4\n"
+        + "weld,1,0,0,0,0,9000,0,172000\n"
+        + "weld,2,1000,0,0,0,9000,0,17",
+    )
+    expect run_filters("true") == refusal(
+      "a.csv:3: this line has no line ending, so the log may have been cut short",
+      header,
+    )
+  })
+}
+
 test "the command line needs an arm, filters and a log" with scenarios {
   with_tool(() => {
     expect run_command(each("-a arm.json -f all", "-a arm.json a.csv", "-f all a.csv")).exit_code

@@ -183,6 +183,35 @@ test "a log that ends in the middle of an angle is refused" with scenarios {
   })
 }
 
+// The last event is right at the last sample, so it shows every cell of that row but the note.
+const cut_log: List<Text> = [
+  "time,j1,j2,j3,j4,j5,j6,program,line,note",
+  "1,11,22,33,172000,9000,66,weld,10,ok",
+  "1000,12,23,34,171000,8000,67,weld,11,ok",
+  "20000,13,24,35,165000,3000,68,park,12,ok",
+]
+
+test "a log that's cut anywhere gives only the whole log's events, and is refused if it's mid-line"
+    with scenarios {
+  // Each column takes a turn at being the last.
+  (first, ending) = (each(0..10), each("\n", "\r\n"))
+  var log = ""
+  for line in cut_log {
+    cells = line.split(',').list()
+    log.add((cells[first..] + cells[..first]).join(",") + ending)
+  }
+
+  with_tool(() => {
+    whole = run_filters("true", "-", log)
+    expect whole.exit_code == 0 and whole.stdout.lines().size == 3
+    for size in 0..log.size {
+      outcome = run_command("-a arm.json -f all -", input: log[..size])
+      expect whole.stdout.starts_with(outcome.stdout)
+      expect outcome.exit_code == if log[..size].ends_with("\n") { 0 } else { 2 }
+    }
+  })
+}
+
 test "the command line needs an arm, filters and a log" with scenarios {
   with_tool(() => {
     expect run_command(each("-a arm.json -f all", "-a arm.json a.csv", "-f all a.csv")).exit_code

@@ -10,6 +10,9 @@
   limit. It's one `enter` event, with no `leave`, because the joint never got past.
 - **What of a joint that's already past a limit, or inside the band, when a log begins?** It crossed
   nothing between two samples, so there's no event until it comes back.
+- **Is a log whole if its last line has no line ending?** Taken not to be, so it's refused, though CSV
+  allows it. A log that's still being written can stop at `17` on its way to `171000`, and nothing
+  else tells the two apart. A log that's cut at the end of a line can't be told from a whole one.
 - **The spec gives no file formats.** The ones in README.md were chosen here.
 
 ## Rules that must always hold

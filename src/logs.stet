@@ -25,13 +25,19 @@ pub unique type Reader { rows: csv.LineReader, last_time: Int? = none }
 
 pub fn Reader.new() -> Reader { Reader { rows: csv.named_line_reader(',') } }
 
-// Returns the sample that this line completes. The header and blank lines complete none. Each
-// sample is later than the one before.
+// Takes a line with its ending, and returns the sample that it completes. The header and blank
+// lines complete none. Each sample is later than the one before.
 pub fn Reader.add_line(edit self, line: [u8]) -> Sample? {
   had_header = @has_header()
   match @rows.add_line(line) {
-    :row => @sample()
     :invalid(kind) => fail Damage { line: @rows.error_line(), message: "{kind.message()}" }
+
+    // The start of a number is a number too, so only its ending shows that a row is whole.
+    _ if not line.ends_with("\n") => fail Damage {
+      line: @rows.line,
+      message: "this line has no line ending, so the log may have been cut short",
+    }
+    :row => @sample()
     :need_input => {
       if not had_header and @has_header() { @check_header() }
       none

@@ -2,7 +2,7 @@ const header = "time,j1,j2,j3,j4,j5,j6,program,line\n"
 
 fn read_all(log: Str) -> List<Sample> {
   var reader = Reader.new()
-  samples = log.lines().filter_map(line => reader.add_line(line))
+  samples = log.lines().filter_map(line => reader.add_line("{line}\n"))
   reader.finish()
   samples
 }

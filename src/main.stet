@@ -2,6 +2,7 @@
 import cli
 import io
 import json
+import streams
 import system
 import ./arm { Arm }
 import ./events { Event, Scanner }
@@ -75,10 +76,24 @@ fn print_picked(events: [Event], saved: [Saved], filters: cli.File, log: cli.Fil
   }
 }
 
+// Passes on each of a log's lines, with its ending if it has one.
+fn each_line<E>(log: cli.FileOrDash, handle: fn([u8]) fails E) {
+  var input = io.reader_or_stdin(log.path())
+  var lines = streams.LineReader.new_fail_fast(system.no_limit)
+  loop {
+    has_line = lines.next(() => input.next()) catch streams.LineTooLong(e) {
+      fail logs.Damage { line: e.number, message: "a row is too long" }
+    }
+
+    if not has_line { return }
+    handle(lines.line_with_ending())
+  }
+}
+
 // Prints each of a log's picked events, as soon as it's found.
 fn scan_log(log: cli.FileOrDash, arm: Arm, saved: [Saved], filters: cli.File) {
   var reader = logs.Reader.new(), scanner: Scanner? = none
-  io.reader_or_stdin(log.path()).each_line(line => {
+  each_line(log, line => {
     // Each line is read, its sample is scanned, and the events are passed on once.
     claim logs.Reader.add_line(line: line) called
     claim after logs.Reader.add_line(_, _) returned some(sample) {
@@ -140,7 +155,7 @@ fn main() -> u8 {
   claim if logs.Reader.add_line failed _ or logs.Reader.finish failed _ { result == 2 }
   claim if Arm.read failed _ or selection.parse failed _ { result == 2 }
   claim if io.read failed _ or io.read_text failed _ or io.reader_or_stdin failed _ { result == 2 }
-  claim if io.Reader.each_line failed _ { result != 0 }
+  claim if io.Reader.next failed _ or each_line failed _ { result != 0 }
   claim after run(_) failed Failure(:undecided(message)) { report_error(1, message) called }
 
   options = cli.read<Options>("limit-events", reject_repeats: true) catch e { return cli.report(e) }

@@ -55,5 +55,11 @@ long_row 1048576 > long.csv
 expect_exit 2 "$PROGRAM" --arm arm.json --filters wrists long.csv
 expect_text err 'long.csv:4: a row is too long'
 
+# A longer one is refused without waiting for its end, so it never has to fit in memory.
+{ cat a.csv; head -c 20000000 /dev/zero && touch read_to_end; } |
+  expect_exit 2 "$PROGRAM" --arm arm.json --filters wrists -
+expect_text err '-:4: a row is too long'
+[ ! -e read_to_end ] || { echo "a line of 20 MB was read to its end"; exit 1; }
+
 expect_exit 0 "$PROGRAM" --help
 expect_text out usage

@@ -42,6 +42,6 @@
 - A file with no filters picks nothing.
 - Lines end in LF or CR LF. A log or a file of filters whose lines end in CR alone is refused.
 - A number in a filter has at most 30 digits after the point, which keeps comparisons with times exact.
-- An angle is within a billion degrees of zero, and a log's row is at most 1 MiB.
+- An angle is within a billion degrees of zero, and a log's row is at most 1 MiB with its ending.
 - An arm is refused if a joint's two warnings meet or overlap, or if its flip band is 0.
 - Control characters in a program's or a log's name are printed as U+FFFD.

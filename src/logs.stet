@@ -3,6 +3,9 @@ import csv
 import ./crossing { Angle }
 import ./events { Sample }
 
+// A row's size includes its line ending.
+pub const max_row_bytes = 1 << 20
+
 // Columns are found by name, and any others are ignored.
 data Row {
   time: Int,
@@ -23,7 +26,9 @@ pub data Damage { line: Int, message: Text }
 
 pub unique type Reader { rows: csv.LineReader, last_time: Int? = none }
 
-pub fn Reader.new() -> Reader { Reader { rows: csv.named_line_reader(',') } }
+pub fn Reader.new() -> Reader {
+  Reader { rows: csv.named_line_reader_with(csv.Options { max_row_bytes }) }
+}
 
 // Takes a line with its ending, and returns the sample that it completes. The header and blank
 // lines complete none. Each sample is later than the one before.

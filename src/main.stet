@@ -79,7 +79,7 @@ fn print_picked(events: [Event], saved: [Saved], filters: cli.File, log: cli.Fil
 // Passes on each of a log's lines, with its ending if it has one.
 fn each_line<E>(log: cli.FileOrDash, handle: fn([u8]) fails E) {
   var input = io.reader_or_stdin(log.path())
-  var lines = streams.LineReader.new_fail_fast(system.no_limit)
+  var lines = streams.LineReader.new_fail_fast(logs.max_row_bytes)
   loop {
     has_line = lines.next(() => input.next()) catch streams.LineTooLong(e) {
       fail logs.Damage { line: e.number, message: "a row is too long" }

@@ -47,11 +47,11 @@ expect_text err 'lacks the field "speed"'
 expect_exit 2 "$PROGRAM" --arm arm.json --filters wrists missing
 expect_text err 'no such file or folder'
 
-# A row may have up to 1 MiB.
+# A row may have up to 1 MiB, of which 29 bytes here are outside the program's name.
 long_row() { cat a.csv; printf '9000,0,0,0,175000,10000,0,'; head -c "$1" /dev/zero | tr '\0' x; echo ,1; }
-long_row 1048000 > long.csv
+long_row $((1048576 - 29)) > long.csv
 expect_exit 0 "$PROGRAM" --arm arm.json --filters wrists long.csv
-long_row 1048576 > long.csv
+long_row $((1048576 - 28)) > long.csv
 expect_exit 2 "$PROGRAM" --arm arm.json --filters wrists long.csv
 expect_text err 'long.csv:4: a row is too long'
 

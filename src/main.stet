@@ -109,6 +109,9 @@ fn scan_log(log: cli.FileOrDash, arm: Arm, saved: [Saved], filters: cli.File) {
     claim after Scanner.advance(_, _) returned found { print_picked(events: found) called }
     claim print_picked.calls.size <= 1
 
+    // A scanner that started again would forget what it had reported.
+    claim if old scanner is not none { Scanner.new never called }
+
     sample = reader.add_line(line) else return
     if edit scanner is some(started) {
       print_picked(started.advance(sample), saved, filters, log)
@@ -128,6 +131,10 @@ fn run(options: Options) {
 
   // Every log is read to its end, with the arm and the filters that were read.
   claim if succeeds { logs.Reader.finish.calls.size == options.logs.size }
+  claim if succeeds {
+    every log in options.logs { each_line(log: log) returned _ }
+  }
+
   claim before Scanner.new(scanned, _) { last Arm.read returned read and scanned == read }
   claim before selection.picks(asked, _) {
     last selection.parse returned read and identical(asked, read)
@@ -150,6 +157,9 @@ fn report_error(exit_code: u8, message: Str) -> u8 {
 
 fn main() -> u8 {
   claim if selection.picks failed _ { result == 1 }
+
+  // Apart from `--help`, an exit code of 0 means that the whole run was done.
+  claim if result == 0 { run returned _ or cli.read failed _ }
 
   // Input that can't be read never passes for a log with no events.
   claim if logs.Reader.add_line failed _ or logs.Reader.finish failed _ { result == 2 }

@@ -123,6 +123,21 @@ test "each log is scanned by itself, and - is standard input" with scenarios {
   })
 }
 
+test "a joint that rests on a limit enters once, and leaves only if it has been past"
+    with scenarios {
+  angles = [169000, 170000, 170000, 169000, 171000, 170000, 170000, 169000]
+  var log = copy columns
+  for index, angle in angles { log.add("{1000 * index},{angle},0,0,0,9000,0,,\n") }
+  with_tool(() => {
+    expect run_filters("true", "-", log) == CommandResult {
+      stdout: header
+        + "-,1000,1,limit,upper,enter,0,,,170000,0,0,0,9000,0\n"
+        + "-,3500,1,limit,upper,enter,0,,,170000,0,0,0,9000,0\n"
+        + "-,6000,1,limit,upper,leave,0,,,170000,0,0,0,9000,0\n",
+    }
+  })
+}
+
 test "a spreadsheet's log is read, and a program's name is safe to show" with scenarios {
   with_tool(() => {
     log = weld_log.replace("weld_door", "\"a,\u{1b}b\"").replace("\n", "\r\n")

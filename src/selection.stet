@@ -98,6 +98,9 @@ spec fn explains(obstacle: Obstacle, filter: Filter, event: Event) -> Bool {
       explains(obstacle, part, event)
     }
     :compare(left, _, right) => blames(obstacle, left, right)
+    :one_of(operand, values) if not is_lacking(operand) => any value in values {
+      blames(obstacle, operand, :value(value))
+    }
     :one_of(operand, _) | :is_null(operand) => blames(obstacle, operand, operand)
     :exists(relation, _) => blames(obstacle, :field(relation), :field(relation))
   }
@@ -109,7 +112,8 @@ spec fn blames(obstacle: Obstacle, left: Operand, right: Operand) -> Bool {
     :lacks(name) => not record.is_field(name)
       and (left is :field(a) and a == name or right is :field(b) and b == name)
     :has_no_parts(name) => record.is_field(name) and left is :field(a) and a == name
-    :mismatch(_, _) => not is_lacking(left) and not is_lacking(right)
+    :mismatch(a, b) =>
+      identical(a, left) and identical(b, right) and not is_lacking(left) and not is_lacking(right)
   }
 }
 

@@ -9,7 +9,19 @@
 - **Does touching a limit count?** Taken to, since a controller may stop a joint right on its soft
   limit. It's one `enter` event, with no `leave`, because the joint never got past.
 - **What of a joint that's already past a limit, or inside the band, when a log begins?** It crossed
-  nothing between two samples, so there's no event until it comes back.
+  nothing between two samples, so there's no event until it comes back. So a joint that's past its
+  limit for a whole log isn't reported at all, nor is one that starts on it and moves to the safe
+  side. The alternative is an event at the first sample.
+- **Can one run be split over several logs?** Taken not to be: each log is scanned by itself, so a
+  crossing between one's last sample and the next one's first isn't found. The alternative is to join
+  logs whose times follow on.
+- **May a cell have a line break?** Taken to, in quotes, as in any CSV. So if a logger writes a stray
+  `"` at the start of a cell, and another at the end of that column's cell in a later row, the rows
+  between are read as text, and their crossings are missed with no warning. The alternative is to
+  refuse such cells.
+- **Is `kind = "limt"` a mistake to report?** Taken to be a filter that matches nothing, as is
+  `kind = "Limit"` or `joint = 7`, so a typo can pass for a log with no events. The alternative is to
+  refuse a value that the field never has.
 - **Is a log whole if its last line has no line ending?** Taken not to be, so it's refused, though CSV
   allows it. A log that's still being written can stop at `17` on its way to `171000`, and nothing
   else tells the two apart. A log that's cut at the end of a line can't be told from a whole one.
@@ -25,7 +37,7 @@
 6. Input that can't be read stops the run. It never passes for a log with no events.
 
 ## Other rules
-- Each log is scanned by itself, in the order given. Nothing is interpolated from one to the next.
+- Logs are scanned in the order given. One with a single sample has no events.
 - Within a log, samples are joined by a straight line however long the gap, and across a change of
   program. Angles don't wrap at 360 degrees.
 - A log's events are in order of time. Those at one moment between the same two samples are in order
@@ -39,8 +51,12 @@
 - A filter that compares values of different kinds, such as `joint = "4"`, can't decide either. Nor
   can one that looks inside a field, such as `joint.max = 1`. If there are several reasons, the message
   gives the first that matters to the answer.
+- An `in` list is tried from the left, so for joint 4, `joint in (4, "x")` matches and
+  `joint in ("x", 4)` can't decide.
 - A file with no filters picks nothing.
 - Lines end in LF or CR LF. A log or a file of filters whose lines end in CR alone is refused.
+- A log is refused if it isn't UTF-8 or two columns have the same name, even in columns that are
+  ignored. Spaces around a program's name are part of it.
 - A number in a filter has at most 30 digits after the point, which keeps comparisons with times exact.
 - An angle is within a billion degrees of zero, and a log's row is at most 1 MiB with its ending.
 - An arm is refused if a joint's two warnings meet or overlap, or if its flip band is 0.

@@ -15,8 +15,9 @@ prints
     example/log.csv,412500,5,flip,upper,enter,3000,park,1,32375,-33125,48125,170500,3000,90000
 
 Name as many of one arm's logs as you like, or `-` for standard input. The exit code is 0 if they
-were all scanned, 1 if a filter couldn't decide an event, and 2 for bad input or options. A run that
-stops early has printed only the events up to that point.
+were all scanned, 1 if a filter couldn't decide an event, and 2 for bad input or options. It's 101 if
+the output couldn't be written, or 141 if its pipe was closed. A run that stops early has printed
+only the events up to that point.
 
 ## The files
 Angles are whole thousandths of a degree, and times are whole microseconds. [example/](example) has
@@ -62,25 +63,28 @@ Proved of the events, for any arm and any samples:
   time, and then of joint.
 
 Proved of the filters:
-- A filter sees the event's own value for each field in the table above, and no other field.
-- For a time with a fraction, it's given digits that are below, equal to or above any number of up to
+- Looking up a field in the table above gives the event's own value, and no other field is found.
+  Handing that value to the filter is only tested.
+- A time with a fraction is given as digits that are below, equal to or above any number of up to
   30 places just as the exact time is. Reading and comparing those digits is only tested.
 - The filters pick an event when all of them can decide and at least one matches.
 - If one can't decide, no more is read or printed, and the exit code is 1. The message gives a reason
   from a test that leaves the filter undecided. If that test uses a field which the event lacks, it
-  names such a field, and it never gives that reason for a field that the event has.
+  names such a field, and it never gives that reason for a field that the event has. A test that looks
+  inside a field, such as `joint.max = speed`, is blamed on that field alone.
 
 Proved of the command:
-- Each sample that's read is scanned, and the filters are asked about each event. An event is printed
-  if they pick it, just once, and only then.
+- Each sample that's read is scanned, in one pass over its log, and the filters are asked about each
+  event. An event is printed if they pick it, just once, and only then.
 - A row has the event's own joint, kind, side, direction, margin and line. A blank program or line
   stays blank.
-- If a file can't be opened or its reader refuses it, the exit code is 2. If a log can't be read to
-  its end, it isn't 0.
+- If a file can't be opened or its reader refuses it, the exit code is 2. Apart from `--help`, it's
+  only 0 if every log that was named has been read without a failure.
 
 Only tested:
-- Reading the three files: which ones are refused, and that each column, limit and filter is read
-  as it's written. That includes refusing a filter's number with over 30 places.
+- Reading the three files: which ones are refused, and that each line, column, limit and filter is
+  read as it's written. That includes refusing a log that's cut off in the middle of a line, and a
+  filter's number with over 30 places.
 - What the `filters` library's tests, `and`, `or` and `not` mean, and that a reason is always found for
   a filter that can't decide. Nested filters are compared with a model, and comparisons of times
   with big integers.

@@ -233,6 +233,54 @@ test "a log that's cut anywhere gives only the whole log's events, and is refuse
   })
 }
 
+// Joint 4 has its upper warning at 175000, and its upper limit at 185000.
+const example_arm: [u8] = embed "../example/arm.json"
+
+fn run_example_arm(filters: Str, log: Str) -> CommandResult {
+  write_file("arm.json", example_arm)
+  write_file("log.csv", log)
+  run_filters(filters, "log.csv")
+}
+
+const noted_columns = "time,j1,j2,j3,j4,j5,j6,program,line,note\n"
+
+test "two stray quotes can't hide the rows between them" with scenarios {
+  log = noted_columns
+    + "0,0,0,0,170000,20000,0,weld,1,\"check torch\n"
+    + "1000,0,0,0,190000,20000,0,weld,2,\n"
+    + "2000,0,0,0,170000,20000,0,weld,3,nozzle 5/8\"\n"
+    + "3000,0,0,0,170000,20000,0,weld,4,\n"
+  with_tool(() => {
+    expect run_example_arm("true", log) == refusal("log.csv:2: a quote isn't closed", header)
+  })
+}
+
+test "only the events before a line that ends inside a quote are printed" with scenarios {
+  log = columns
+    + "0,0,0,0,170000,20000,0,weld,1\n"
+    + "1000,0,0,0,180000,20000,0,weld,2\n"
+    + "2000,0,0,0,190000,20000,0,\"weld\ndoor\",3\n"
+    + "3000,0,0,0,170000,20000,0,weld,4\n"
+  with_tool(() => {
+    expect run_example_arm("true", log.replace("\n", "\r\n")) == refusal(
+      "log.csv:4: a quote isn't closed",
+      header + "log.csv,500,4,warning,upper,enter,10000,weld,1,0,0,0,175000,20000,0\n",
+    )
+  })
+}
+
+test "a quoted cell that closes on its own line can have commas and quotes" with scenarios {
+  program = `"weld, ""left"""`
+  log = noted_columns
+    + "0,0,0,0,170000,20000,0,{program},1,\"nozzle 5/8\"\"\"\n"
+    + "1000,0,0,0,190000,20000,0,weld,2,\"\"\n"
+  with_tool(() => {
+    expect run_example_arm(`kind = "limit"`, log) == CommandResult {
+      stdout: header + "log.csv,750,4,limit,upper,enter,0,{program},1,0,0,0,185000,20000,0\n",
+    }
+  })
+}
+
 test "the command line needs an arm, filters and a log" with scenarios {
   with_tool(() => {
     expect run_command(each("-a arm.json -f all", "-a arm.json a.csv", "-f all a.csv")).exit_code

@@ -25,14 +25,23 @@ Row is csv.Csv
 pub data Damage { line: Int, message: Text }
 
 pub unique type Reader { rows: csv.LineReader, last_time: Int? = none }
+  claim @rows.is_strict()
 
 pub fn Reader.new() -> Reader {
+  claim not result.rows.is_mid_row()
+
   Reader { rows: csv.named_line_reader_with(csv.Options { max_row_bytes }) }
 }
 
 // Takes a line with its ending, and returns the sample that it completes. The header and blank
 // lines complete none. Each sample is later than the one before.
 pub fn Reader.add_line(edit self, line: [u8]) -> Sample? {
+  // No line is held over to be part of the next one's row, so a sample is read from its line alone.
+  claim if succeeds { not @rows.is_mid_row() }
+  claim if succeeds and result is not none and not (old @rows).is_mid_row() {
+    @rows.raw_lines() == line
+  }
+
   had_header = @has_header()
   match @rows.add_line(line) {
     :invalid(kind) => fail Damage { line: @rows.error_line(), message: "{kind.message()}" }

@@ -46,3 +46,41 @@ test "a damaged row is refused" {
     == "2: a row has a different number of cells than the header"
   expect damage(header + "0,0,0,0,0,0,0,\"a,1\n1,0,0,0,0,0,0,a,1\n") == "2: a quote isn't closed"
 }
+
+// What a logger might write in a cell, and why a line with that cell is refused.
+table Cell        | written: Str    | problem: Str? {
+  plain           | "torch"         | none
+  quoted          | `"torch, left"` | none
+  doubled         | `"5/8"""`       | none
+  empty           | `""`            | none
+  opening         | `"check torch`  | "a quote isn't closed"
+  opening_doubled | `"5/8""`        | "a quote isn't closed"
+  lone            | `"`             | "a quote isn't closed"
+  closing         | `5/8"`          | "an unquoted cell contains a quote"
+}
+
+// The first cell names the notes' column, and each of the others is a row's note, or a blank line.
+test "each line is a sample of its own, up to the first that's refused" (
+  name: Cell,
+  notes: List<Cell?>,
+) {
+  ending = each("\n", "\r\n")
+  var reader = Reader.new()
+  for index, note in [some(name)] + notes {
+    cell = note else {
+      expect reader.add_line(ending) is none
+      continue
+    }
+
+    start = if index == 0 { header.trim() } else { "{index},0,0,0,0,0,0,weld,1" }
+    sample = reader.add_line("{start},{cell.written}{ending}") catch e {
+      expect e.line == index + 1 and e.message == cell.problem
+      return
+    }
+
+    expect cell.problem is none
+    expect sample?.time == if index == 0 { none } else { index }
+  }
+
+  reader.finish()
+}

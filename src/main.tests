@@ -269,6 +269,25 @@ test "only the events before a line that ends inside a quote are printed" with s
   })
 }
 
+test "a cell can't have a line break, in any column of any line" with scenarios {
+  (broken, column) = (each(0..4), each(0..10))
+  var before = "", log = ""
+  for index, line in cut_log {
+    var cells = line.split(',').map(cell => Text(cell))
+    if index == broken {
+      before = log
+      cells[column] = "\"{cells[column]}\n\""
+    }
+
+    log.add(cells.join(",") + "\n")
+  }
+
+  with_tool(() => {
+    printed = run_filters("true", "-", before).stdout
+    expect run_filters("true", "-", log) == refusal("-:{broken + 1}: a quote isn't closed", printed)
+  })
+}
+
 test "a quoted cell that closes on its own line can have commas and quotes" with scenarios {
   program = `"weld, ""left"""`
   log = noted_columns

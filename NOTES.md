@@ -15,10 +15,6 @@
 - **Can one run be split over several logs?** Taken not to be: each log is scanned by itself, so a
   crossing between one's last sample and the next one's first isn't found. The alternative is to join
   logs whose times follow on.
-- **May a cell have a line break?** Taken to, in quotes, as in any CSV. So if a logger writes a stray
-  `"` at the start of a cell, and another at the end of that column's cell in a later row, the rows
-  between are read as text, and their crossings are missed with no warning. The alternative is to
-  refuse such cells.
 - **Is `kind = "limt"` a mistake to report?** Taken to be a filter that matches nothing, as is
   `kind = "Limit"` or `joint = 7`, so a typo can pass for a log with no events. The alternative is to
   refuse a value that the field never has.
@@ -35,6 +31,8 @@
 4. An event is printed if some filter matches it, and only then.
 5. A filter that can't decide an event stops the run and names the field it lacks.
 6. Input that can't be read stops the run. It never passes for a log with no events.
+7. When a run exits with 0, every line of every log, apart from its header and blank lines, was
+   scanned as a sample of its own.
 
 ## Other rules
 - Logs are scanned in the order given. One with a single sample has no events.
@@ -55,6 +53,8 @@
   `joint in ("x", 4)` can't decide.
 - A file with no filters picks nothing.
 - Lines end in LF or CR LF. A log or a file of filters whose lines end in CR alone is refused.
+- A line that ends inside a quoted cell is refused, even in the header or an ignored column. Events
+  between earlier rows have been printed, and nothing from that line on is used.
 - A log is refused if it isn't UTF-8 or two columns have the same name, even in columns that are
   ignored. Spaces around a program's name are part of it.
 - A number in a filter has at most 30 digits after the point, which keeps comparisons with times exact.

@@ -6,6 +6,8 @@ import ./events { Sample }
 // A row's size includes its line ending.
 pub const max_row_bytes = 1 << 20
 
+const cut_short = "this line has no line ending, so the log may have been cut short"
+
 // Columns are found by name, and any others are ignored.
 data Row {
   time: Int,
@@ -33,8 +35,8 @@ pub fn Reader.new() -> Reader {
   Reader { rows: csv.named_line_reader_with(csv.Options { max_row_bytes }) }
 }
 
-// Takes a line with its ending, and returns the sample that it completes. The header and blank
-// lines complete none. Each sample is later than the one before.
+// Takes a line with its ending, and returns its sample. The header and blank lines have none. Each
+// sample is later than the one before.
 pub fn Reader.add_line(edit self, line: [u8]) -> Sample? {
   // No line is held over to be part of the next one's row, so a sample is read from its line alone.
   claim if succeeds { not @rows.is_mid_row() }
@@ -43,14 +45,22 @@ pub fn Reader.add_line(edit self, line: [u8]) -> Sample? {
   }
 
   had_header = @has_header()
+  has_ending = line.ends_with("\n")
   match @rows.add_line(line) {
     :invalid(kind) => fail Damage { line: @rows.error_line(), message: "{kind.message()}" }
 
-    // The start of a number is a number too, so only its ending shows that a row is whole.
-    _ if not line.ends_with("\n") => fail Damage {
+    // CSV lets a quoted cell run on, but then two stray quotes would hide the rows between them.
+    _ if @rows.is_mid_row() => fail Damage {
       line: @rows.line,
-      message: "this line has no line ending, so the log may have been cut short",
+      message: if has_ending {
+        "a quote isn't closed"
+      } else {
+        "a quote isn't closed, and {cut_short}"
+      },
     }
+
+    // The start of a number is a number too, so only its ending shows that a row is whole.
+    _ if not has_ending => fail Damage { line: @rows.line, message: cut_short }
     :row => @sample()
     :need_input => {
       if not had_header and @has_header() { @check_header() }
@@ -59,12 +69,8 @@ pub fn Reader.add_line(edit self, line: [u8]) -> Sample? {
   }
 }
 
-// Fails if the log is empty, or ends inside a quoted cell.
-pub fn Reader.finish(edit self) {
-  if @rows.end() is :invalid(kind) {
-    fail Damage { line: @rows.error_line(), message: "{kind.message()}" }
-  }
-
+// Fails if the log is empty.
+pub fn Reader.finish(self) {
   if not @has_header() { fail Damage { line: 1, message: "there's no header row" } }
 }
 

@@ -178,7 +178,8 @@ test "a file that's missing or cut short stops the run, even with good logs afte
 
     write_file("cut.csv", columns + "0,0,0,0,0,0,0,\"weld")
     expect run_filters("joint = 5", "a.csv cut.csv a.csv") == refusal(
-      "cut.csv:2: this line has no line ending, so the log may have been cut short",
+      "cut.csv:2: a quote isn't closed, and this line has no line ending, so the log may have been "
+        + "cut short",
       header + flip_row,
     )
 

@@ -301,6 +301,48 @@ test "a quoted cell that closes on its own line can have commas and quotes" with
   })
 }
 
+const past_limit_log =
+  columns + "0,0,0,0,170000,20000,0,weld,1\n" + "1000,0,0,0,190000,20000,0,weld,2\n"
+
+test "a filter with a mistyped value is refused, whatever the log holds" with scenarios {
+  kinds = `it can be "limit", "warning" or "flip"`
+  sides = `it can be "lower" or "upper"`
+  joints = "it can be 1, 2, 3, 4, 5 or 6"
+  cases: List<(Text, Text)> = [
+    ("# limits\nkind = \"warning\"\nkind = \"limt\"\n", "3: kind is never \"limt\": {kinds}"),
+    (`kind = "Limit"`, "1: kind is never \"Limit\": {kinds}"),
+    (`side = "max"`, "1: side is never \"max\": {sides}"),
+    (`true or not ("Upper" != side)`, "1: side is never \"Upper\": {sides}"),
+    (`direction = "exit"`, `1: direction is never "exit": it can be "enter" or "leave"`),
+    ("joint = 7", "1: joint is never 7: {joints}"),
+    (`kind = "limit" and joint not in (4, 66)`, "1: joint is never 66: {joints}"),
+  ]
+
+  with_tool(() => {
+    for (filters, message) in cases {
+      for log in [past_limit_log, columns] {
+        expect run_example_arm(filters, log) == refusal("saved:{message}")
+      }
+    }
+  })
+}
+
+test "other operators, other fields and mismatched values aren't taken for typos" with scenarios {
+  filters = """
+    kind contains "zzz" or kind = null or program = "limt" or margin = 7
+    joint = 4.0 and joint < 7 and kind starts_with "LIM" and direction in ("enter", "leave")
+    """
+  with_tool(() => {
+    expect run_example_arm(filters, past_limit_log) == CommandResult {
+      stdout: header + "log.csv,750,4,limit,upper,enter,0,weld,1,0,0,0,185000,20000,0\n",
+    }
+
+    mismatch = run_example_arm(`joint = "4"`, past_limit_log)
+    expect mismatch.exit_code == 1 and mismatch.stdout == header
+    expect mismatch.stderr.contains(`the field "joint" can't be compared`)
+  })
+}
+
 test "the command line needs an arm, filters and a log" with scenarios {
   with_tool(() => {
     expect run_command(each("-a arm.json -f all", "-a arm.json a.csv", "-f all a.csv")).exit_code

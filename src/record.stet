@@ -40,10 +40,23 @@ spec fn is_value_of(event: Event, name: Str, value: Value) -> Bool {
   }
 }
 
+// Whether a value is of the right kind for a field that has only a few, but isn't one of them.
+pub spec fn is_never(name: Str, value: Value) -> Bool {
+  match (name, value) {
+    ("joint", :int(number)) => not (1 <= number <= 6)
+    ("joint", :decimal(number)) => number.int() is not some(1..=6)
+    ("kind", :text(text)) => text is not "limit" | "warning" | "flip"
+    ("side", :text(text)) => text is not "lower" | "upper"
+    ("direction", :text(text)) => text is not "enter" | "leave"
+    else => false
+  }
+}
+
 // Returns none if events have no such field.
 pub fn field(event: Event, name: filters.Name) -> Value? {
   claim (result is not none) == is_field(name)
   claim if result is some(value) { is_value_of(event, name.text, value) }
+  claim if result is some(value) { not is_never(name.text, value) }
   claim if result is some(:decimal(number)) {
     decimal.Unbounded.read(decimal_text(event.time)) is some(read) and identical(number, read)
   }

@@ -12,8 +12,26 @@ pub data Invalid { line: Int, message: Text }
 pub data Undecided { line: Int, obstacle: Obstacle }
 pub type Obstacle = lacks(Name) | has_no_parts(Name) | mismatch(Operand, Operand)
 
+// Whether any part of a filter tests one of the event's fields for equality with a value that it
+// never has. `depth` counts the `any(…)` around the filter, which a name has to step out of.
+spec fn has_typo(filter: Filter, depth: Int) -> Bool {
+  match filter {
+    :all_of(parts) | :any_of(parts) | :none_of(parts) => any part in parts { has_typo(part, depth) }
+    :exists(_, inner) => has_typo(inner, depth + 1)
+    :compare(:field(name), :equal, :value(value)) | :compare(:value(value), :equal, :field(name)) =>
+      name.levels_up == depth and record.is_never(name.text, value)
+    :one_of(:field(name), values) => name.levels_up == depth
+      and any value in values { record.is_never(name.text, value) }
+    else => false
+  }
+}
+
 // Reads one filter from each line that isn't blank or a comment.
 pub fn parse(file: Str) -> List<Saved> {
+  claim if succeeds {
+    every each in result { not has_typo(each.filter, 0) }
+  }
+
   var saved = List<Saved>()
   for index, text in file.trim_prefix("\u{feff}").lines() {
     line = index + 1

@@ -251,3 +251,110 @@ test "every filter that's shallow enough to be read can be evaluated" {
 
   expect depth > 20
 }
+
+// A field and a value to compare it with. `typo` is how the message shows a value that's refused.
+table Pair      | field: Str  | value: Str  | typo: Str? {
+  first_joint   | "joint"     | "1"         | none
+  last_joint    | "joint"     | "6"         | none
+  whole_decimal | "joint"     | "4.0"       | none
+  exponent      | "joint"     | "60e-1"     | none
+  zero          | "joint"     | "0"         | "0"
+  seven         | "joint"     | "7"         | "7"
+  negative      | "joint"     | "-4"        | "-4"
+  fraction      | "joint"     | "4.5"       | "4.5"
+  decimal_seven | "joint"     | "7.0"       | "7"
+  huge          | "joint"     | "1e400"     | "1e400"
+  joint_text    | "joint"     | `"7"`       | none
+  limit         | "kind"      | `"limit"`   | none
+  warning       | "kind"      | `"warning"` | none
+  flip          | "kind"      | "'flip'"    | none
+  capital       | "kind"      | `"Limit"`   | `"Limit"`
+  spaced        | "kind"      | `"limit "`  | `"limit "`
+  blank         | "kind"      | `""`        | `""`
+  kind_number   | "kind"      | "7"         | none
+  lower         | "side"      | `"lower"`   | none
+  upper         | "side"      | `"upper"`   | none
+  side_kind     | "side"      | `"limit"`   | `"limit"`
+  enter         | "direction" | `"enter"`   | none
+  leave         | "direction" | `"leave"`   | none
+  exit          | "direction" | "'exit'"    | `"exit"`
+  time          | "time"      | "-4.5"      | none
+  margin        | "margin"    | "-7"        | none
+  program       | "program"   | `"limt"`    | none
+  line          | "line"      | "4.5"       | none
+  unknown       | "Kind"      | `"limt"`    | none
+}
+
+// The ways to write a test of field F with value V, and whether it's of the event's F for equality.
+table Form          | pattern: Str               | is_equality: Bool {
+  equal             | "F = V"                    | true
+  unequal           | "F != V"                   | true
+  equal_reversed    | "V = F"                    | true
+  unequal_reversed  | "V != F"                   | true
+  listed            | "F in (V, true)"           | true
+  unlisted          | "F not in (true, V)"       | true
+  stepped_out       | "a.any(^F = V)"            | true
+  stepped_out_twice | "a.any(b.any(^^F in (V)))" | true
+  related           | "a.F = V"                  | false
+  related_outside   | "a.any(b.any(^F = V))"     | false
+  inside            | "F.max = V"                | false
+  less              | "F < V"                    | false
+  at_least          | "V >= F"                   | false
+  containing        | "F contains V"             | false
+  starting          | "F starts_with V"          | false
+  unlike            | "F not like V"             | false
+  null              | "F != null"                | false
+}
+
+// What's written before and after a test, often so that its answer doesn't matter.
+table Place   | before: Str           | after: Str {
+  alone       | ""                    | ""
+  negated     | "not ("               | ")"
+  after_true  | "true or "            | ""
+  after_false | "false and "          | ""
+  nested      | "(speed > 3 or not (" | ")) and false"
+}
+
+// Expects a file to be refused for the first typo in it, and to be read if it has none.
+fn expect_first_typo(lines: [List<(Pair, Form, Place)>]) {
+  var file = "", expected: Text? = none
+  for index, tests in lines {
+    for at, (pair, form, place) in tests {
+      written = form.pattern.replace("V", pair.value).replace("F", pair.field)
+      file.add("{if at > 0 { " or " } else { "" }}{place.before}{written}{place.after}")
+      if expected is none and form.is_equality and pair.typo is some(typo) {
+        expected = "line {index + 1} is invalid: {pair.field} is never {typo}: it can be "
+      }
+    }
+
+    file.add("\n")
+  }
+
+  answer = outcome(file)
+  if expected is some(start) {
+    expect answer.starts_with(start)
+  } else {
+    expect not answer.contains("invalid")
+  }
+}
+
+test "a test for equality is refused just if its field never has the value" {
+  for pair in Pair.all {
+    for form in Form.all {
+      for place in Place.all { expect_first_typo([[(pair, form, place)]]) }
+    }
+  }
+}
+
+test "a file is refused for its first typo" (lines: List<List<(Pair, Form, Place)>>) {
+  expect_first_typo(lines)
+}
+
+test "a list is refused for its first typo, even after a value that matches or can't be compared" {
+  expect outcome(each("joint in (4, 9, 8)", `joint in ("x", 9, 8)`))
+    == "line 1 is invalid: joint is never 9: it can be 1, 2, 3, 4, 5 or 6"
+}
+
+test "a joint's number with too many places is refused as a typo" {
+  expect outcome("joint = 1e-400").starts_with("line 1 is invalid: joint is never 1e-400: ")
+}

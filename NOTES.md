@@ -15,9 +15,6 @@
 - **Can one run be split over several logs?** Taken not to be: each log is scanned by itself, so a
   crossing between one's last sample and the next one's first isn't found. The alternative is to join
   logs whose times follow on.
-- **Is `kind = "limt"` a mistake to report?** Taken to be a filter that matches nothing, as is
-  `kind = "Limit"` or `joint = 7`, so a typo can pass for a log with no events. The alternative is to
-  refuse a value that the field never has.
 - **Is a log whole if its last line has no line ending?** Taken not to be, so it's refused, though CSV
   allows it. A log that's still being written can stop at `17` on its way to `171000`, and nothing
   else tells the two apart. A log that's cut at the end of a line can't be told from a whole one.
@@ -33,6 +30,8 @@
 6. Input that can't be read stops the run. It never passes for a log with no events.
 7. When a run exits with 0, every line of every log, apart from its header and blank lines, was
    scanned as a sample of its own.
+8. A filter that tests `joint`, `kind`, `side` or `direction` for equality with a value of the right
+   kind that it never has is never run, and no filter is refused for a value that the field can have.
 
 ## Other rules
 - Logs are scanned in the order given. One with a single sample has no events.
@@ -51,6 +50,10 @@
   gives the first that matters to the answer.
 - An `in` list is tried from the left, so for joint 4, `joint in (4, "x")` matches and
   `joint in ("x", 4)` can't decide.
+- A value that its field never has is refused on either side of the operator, anywhere in a list, and
+  even in a part that doesn't affect the filter's answer. The message gives the first in the file.
+- `4.0` is joint 4, and `4.5` is refused. Inside `a.any(…)`, `^joint` is the event's field and has its
+  values checked. A plain `joint` there, or `a.joint`, isn't the event's.
 - A file with no filters picks nothing.
 - Lines end in LF or CR LF. A log or a file of filters whose lines end in CR alone is refused.
 - A line that ends inside a quoted cell is refused, even in the header or an ignored column. Events

@@ -32,6 +32,9 @@ one of each file.
 - **The filters** are one to a line, and a line that begins with `#` is a comment. They can use
   `= != < <= > >=`, `in (…)`, `contains`, `starts_with`, `like`, `and`, `or`, `not` and parentheses.
   `contains`, `starts_with` and `like` ignore ASCII case. The filter `true` picks every event.
+  The file is refused before any log is read if `=`, `!=`, `in` or `not in` compares `kind`, `side` or
+  `direction` with a text that it never has, or `joint` with a number other than 1 to 6. Case matters,
+  so that includes `kind = "Limit"`.
 
 ## Events
 Filters can test these fields.

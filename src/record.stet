@@ -1,7 +1,8 @@
 // An event as filters see it.
 import decimal
 import filters { Value }
-import ./arm { Threshold }
+import ./arm { Kind, Side, Threshold, joint_count }
+import ./crossing { Direction }
 import ./events { Event }
 import ./instant { Denominator, Instant }
 
@@ -72,6 +73,36 @@ pub fn field(event: Event, name: filters.Name) -> Value? {
     :program => if event.program is some(program) { :text(program) } else { :null }
     :line => if event.line is some(line) { :int(line) } else { :null }
   }
+}
+
+// If the field never has this value, returns a message that says what it can have. A value of the
+// wrong kind isn't a typo, since it leaves a filter undecided.
+pub fn typo(name: Str, value: Value) -> Text? {
+  claim (result is not none) == is_never(name, value)
+
+  match (try Field.from_name(name), value) {
+    (:joint, :int(number)) => joint_typo(number, "{number}")
+    (:joint, :decimal(number)) => joint_typo(number.int(), "{number}")
+    (:kind, :text(text)) => word_typo(name, text, Kind.all.map(each => each.name))
+    (:side, :text(text)) => word_typo(name, text, Side.all.map(each => each.name))
+    (:direction, :text(text)) => word_typo(name, text, Direction.all.map(each => each.name))
+    else => none
+  }
+}
+
+fn joint_typo(whole: Int?, shown: Str) -> Text? {
+  if whole is some(number) and 1 <= number <= joint_count { return none }
+  typo_message("joint", shown, List.filled_by(joint_count, index => "{index + 1}"))
+}
+
+fn word_typo(name: Str, text: Str, words: [Str]) -> Text? {
+  if words.has(text) { return none }
+  typo_message(name, "\"{text}\"", words.map(word => "\"{word}\""))
+}
+
+fn typo_message(name: Str, shown: Str, choices: [Text]) -> Text {
+  last = choices.size - 1
+  "{name} is never {shown}: it can be {choices[..last].join(", ")} or {choices[last]}"
 }
 
 // Filters have no fractions, so this gives them a decimal that compares as the fraction does.

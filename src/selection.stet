@@ -50,6 +50,7 @@ pub fn parse(file: Str) -> List<Saved> {
       }
     }
 
+    if first_typo(filter, 0) is some(message) { fail Invalid { line, message } }
     if has_long_number(filter) {
       fail Invalid {
         line,
@@ -61,6 +62,22 @@ pub fn parse(file: Str) -> List<Saved> {
   }
 
   saved
+}
+
+// Returns the message for the first value in a filter that its field never has.
+fn first_typo(filter: Filter, depth: Size) -> Text? {
+  claim (result is not none) == has_typo(filter, depth)
+
+  match filter {
+    :all_of(parts) | :any_of(parts) | :none_of(parts) =>
+      parts.filter_map(part => first_typo(part, depth)).first()
+    :exists(_, inner) => first_typo(inner, depth + 1)
+    :compare(:field(name), :equal, :value(value)) | :compare(:value(value), :equal, :field(name))
+      if name.levels_up == depth => record.typo(name.text, value)
+    :one_of(:field(name), values) if name.levels_up == depth =>
+      values.filter_map(value => record.typo(name.text, value)).first()
+    else => none
+  }
 }
 
 fn has_long_number(filter: Filter) -> Bool {

@@ -1,24 +1,7 @@
 # Notes
 
 ## Open questions about the spec
-- **What is an event's margin?** Taken to be the room that the joint has left at that moment: 0 at a
-  limit, the warning margin at a warning, and the distance to zero at the edge of the flip band. It
-  isn't how close the joint came afterwards.
-- **Does coming back count as a crossing?** Taken to, for limits and warnings, so events also have a
-  `direction` that filters can test. Only entering the flip band is an event.
-- **Does touching a limit count?** Taken to, since a controller may stop a joint right on its soft
-  limit. It's one `enter` event, with no `leave`, because the joint never got past.
-- **What of a joint that's already past a limit, or inside the band, when a log begins?** It crossed
-  nothing between two samples, so there's no event until it comes back. So a joint that's past its
-  limit for a whole log isn't reported at all, nor is one that starts on it and moves to the safe
-  side. The alternative is an event at the first sample.
-- **Can one run be split over several logs?** Taken not to be: each log is scanned by itself, so a
-  crossing between one's last sample and the next one's first isn't found. The alternative is to join
-  logs whose times follow on.
-- **Is a log whole if its last line has no line ending?** Taken not to be, so it's refused, though CSV
-  allows it. A log that's still being written can stop at `17` on its way to `171000`, and nothing
-  else tells the two apart. A log that's cut at the end of a line can't be told from a whole one.
-- **The spec gives no file formats.** The ones in README.md were chosen here.
+None.
 
 ## Rules that must always hold
 1. A crossing's time lies between its two samples, and the straight line through them meets the
@@ -34,7 +17,13 @@
    kind that it never has is never run, and no filter is refused for a value that the field can have.
 
 ## Other rules
-- Logs are scanned in the order given. One with a single sample has no events.
+- An event's `margin` is the room that the joint has left at that moment, and not how close it came
+  afterwards.
+- Coming back from past a limit or a warning is a `leave` event. Leaving the flip band isn't an event.
+- A touch is one `enter` event, with no `leave`, because the joint never got past.
+- An event is a crossing, so a joint that's already past a threshold when a log begins has no `enter`
+  event for it.
+- Each log is scanned by itself, in the order given. One with a single sample has no events.
 - Within a log, samples are joined by a straight line however long the gap, and across a change of
   program. Angles don't wrap at 360 degrees.
 - A log's events are in order of time. Those at one moment between the same two samples are in order
@@ -55,7 +44,10 @@
 - `4.0` is joint 4, and `4.5` is refused. Inside `a.any(…)`, `^joint` is the event's field and has its
   values checked. A plain `joint` there, or `a.joint`, isn't the event's.
 - A file with no filters picks nothing.
-- Lines end in LF or CR LF. A log or a file of filters whose lines end in CR alone is refused.
+- The files have the formats in README.md. Lines end in LF or CR LF. A log or a file of filters whose
+  lines end in CR alone is refused, but a CR alone inside a quoted cell is part of that cell.
+- A log whose last line has no line ending is refused, since `17` may be the start of `171000`. One
+  that's cut at the end of a line can't be told from a whole one.
 - A line that ends inside a quoted cell is refused, even in the header or an ignored column. Events
   between earlier rows have been printed, and nothing from that line on is used.
 - A log is refused if it isn't UTF-8 or two columns have the same name, even in columns that are

@@ -50,7 +50,14 @@ Filters can test these fields.
 | `program`, `line` | From the latest sample at or before that moment, or `null` if they're blank |
 
 The output also has the log's name, and all six angles at that moment, rounded to a thousandth of a
-degree. [NOTES.md](NOTES.md) has the edge cases.
+degree. [NOTES.md](NOTES.md) has the edge cases. Two of them matter before you sign off a run that
+printed no events:
+
+- **An event is a crossing.** A joint that's already past a limit or a warning, or inside the flip
+  band, when a log begins has no `enter` event for it. If it stays there for the whole log, it isn't
+  reported at all.
+- **Each log is scanned by itself.** A crossing between one log's last sample and the next one's first
+  isn't found. If a run is split over several logs, join them into one first.
 
 ## What's proved, and what's tested
 The proofs start from the arm, samples and filters as they were read, and end at the cells of a row.

@@ -60,7 +60,7 @@ printed no events:
   isn't found. If a run is split over several logs, join them into one first.
 
 ## What's proved, and what's tested
-The proofs start from the arm, samples and filters as they were read, and end at the cells of a row.
+The proofs start from what the libraries read from the three files, and end at the cells of a row.
 They cover runs that don't panic. A *threshold* is a limit, a warning or an edge of the flip band.
 
 Proved of the events, for any arm and any samples:
@@ -78,6 +78,9 @@ Proved of the filters:
   Handing that value to the filter is only tested.
 - A time with a fraction is given as digits that are below, equal to or above any number of up to
   30 places just as the exact time is. Reading and comparing those digits is only tested.
+- A filter that tests `joint`, `kind`, `side` or `direction` for equality with a value of the right
+  kind that it never has is never run. That check objects to no other filter, and to no value that an
+  event can have. Its message, and that it gives the first such value, are only tested.
 - The filters pick an event when all of them can decide and at least one matches.
 - If one can't decide, no more is read or printed, and the exit code is 1. The message gives a reason
   from a test that leaves the filter undecided. If that test uses a field which the event lacks, it
@@ -85,6 +88,8 @@ Proved of the filters:
   inside a field, such as `joint.max = speed`, is blamed on that field alone.
 
 Proved of the command:
+- A line of a log that's accepted is never carried over into the next one's row, and a sample's row is
+  just its own line. That only the header and blank lines give no sample is only tested.
 - Each sample that's read is scanned, in one pass over its log, and the filters are asked about each
   event. An event is printed if they pick it, just once, and only then.
 - A row has the event's own joint, kind, side, direction, margin and line. A blank program or line
@@ -94,8 +99,8 @@ Proved of the command:
 
 Only tested:
 - Reading the three files: which ones are refused, and that each line, column, limit and filter is
-  read as it's written. That includes refusing a log that's cut off in the middle of a line, and a
-  filter's number with over 30 places.
+  read as it's written. That includes refusing a log that's cut off in the middle of a line, the
+  message for a quote that isn't closed, and refusing a filter's number with over 30 places.
 - What the `filters` library's tests, `and`, `or` and `not` mean, and that a reason is always found for
   a filter that can't decide. Nested filters are compared with a model, and comparisons of times
   with big integers.

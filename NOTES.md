@@ -8,13 +8,20 @@ None.
    limit exactly there.
 2. No crossing is missed, even if a joint goes right through the flip band between two samples.
 3. A crossing is reported once, even when a sample sits exactly on the limit.
-4. An event is printed if some filter matches it, and only then.
-5. A filter that can't decide an event stops the run and names the field it lacks.
-6. Input that can't be read stops the run. It never passes for a log with no events.
+4. An event or a stay is printed if some filter matches it, and only then.
+5. A filter that can't decide an event or a stay stops the run and names the field it lacks.
+6. Input that can't be read stops the run. It never passes for a log with no events or stays.
 7. When a run exits with 0, every line of every log, apart from its header and blank lines, was
    scanned as a sample of its own.
 8. A filter that tests `joint`, `kind`, `side` or `direction` for equality with a value of the right
    kind that it never has is never run, and no filter is refused for a value that the field can have.
+   With `--stays`, that covers `open` too.
+9. Every moment that a joint spends in a zone lies in exactly one stay for that zone. No moment of a
+   stay has less room than its `margin`, which the joint really had at its `time`. Merging never hides
+   the worst moment.
+10. Without merging, the stays that aren't open at their start begin at exactly the `enter` events
+    after the log's first sample, one for one.
+11. Memory doesn't grow with a log's length.
 
 ## Other rules
 - An event's `margin` is the room that the joint has left at that moment, and not how close it came
@@ -56,3 +63,9 @@ None.
 - An angle is within a billion degrees of zero, and a log's row is at most 1 MiB with its ending.
 - An arm is refused if a joint's two warnings meet or overlap, or if its flip band is 0.
 - Control characters in a program's or a log's name are printed as U+FFFD.
+- A joint whose `margin` is 0 has no warning zones, just as it has no warning events.
+- A stay is printed at the first sample that's later than its end, by `--merge` or more. Those that
+  have no such sample wait for the log's end, so they aren't printed if the log is refused.
+- A merged stay's `duration` includes the gaps between its visits. Stays in different logs never merge.
+- With `--stays`, `direction = "exit"` is still refused as mistyped, while `direction = "enter"` can't
+  decide. Without `--stays`, `open` is an unknown field, and its values aren't checked.

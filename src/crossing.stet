@@ -113,7 +113,7 @@ table direction_of(before: Standing, after: Standing) -> Direction? {
 }
 
 // Returns the first moment at which the straight line through two samples is at `angle`.
-fn meeting_time(start: Point, end: Point, angle: Angle) -> Instant {
+pub fn meeting_time(start: Point, end: Point, angle: Angle) -> Instant {
   require start.time < end.time
   require min(start.angle, end.angle) <= angle <= max(start.angle, end.angle)
   claim line_meets(start, end, angle, result)

@@ -36,6 +36,13 @@ pub fn Instant.is_before(self, other: Instant) -> Bool {
   i128(@numerator) * other.denominator < i128(other.numerator) * @denominator
 }
 
+// Returns the microseconds from this moment to `other`, rounded up. Two times can be further apart
+// than an Int holds.
+pub fn Instant.until(self, other: Instant) -> i128 {
+  has_extra = i128(@numerator) * other.denominator < i128(other.numerator) * @denominator
+  i128(other.whole) - @whole + Int(has_extra)
+}
+
 // Returns roughly how far this is from `start` to `end`, from 0 to 1. It subtracts before it
 // rounds, since a float can't hold a fraction of a microsecond in a time that's counted from 1970.
 pub fn Instant.share_of(self, start: Int, end: Int) -> F64 {

@@ -17,3 +17,10 @@ test "instants within one microsecond are told apart" {
   expect not third.is_before(Instant.between(epoch, epoch + 1, 2, 6))
   expect not third.is_before(Instant.at(epoch))
 }
+
+test "the time from one instant to another is rounded up" {
+  (third, half) = (Instant.between(0, 1, 1, 3), Instant.between(10, 11, 1, 2))
+  expect third.until(half) == 11 and half.until(third) == -10
+  expect third.until(Instant.between(10, 11, 2, 6)) == 10
+  expect Instant.at(Int.min_value()).until(Instant.at(Int.max_value())) == (i128(1) << 64) - 1
+}

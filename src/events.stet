@@ -289,16 +289,24 @@ table is_event(kind: Kind, direction: Direction) -> Bool {
   _     | _      => true
 }
 
-// A sample's program and line hold until the next sample's time.
 fn event_of(threshold: Threshold, crossing: Crossing, start: Sample, end: Sample) -> Event {
-  running = if crossing.time.whole < end.time { start } else { end }
-  share = crossing.time.share_of(start.time, end.time)
+  running = running_at(crossing.time, start, end)
   Event {
     threshold,
     direction: crossing.direction,
     time: crossing.time,
     program: running.program,
     line: running.line,
-    pose: Pose.of(start.angles).toward(Pose.of(end.angles), share),
+    pose: pose_at(crossing.time, start, end),
   }
+}
+
+// A sample's program and line hold until the next sample's time.
+pub fn running_at(time: Instant, start: Sample, end: Sample) -> read Sample {
+  if time.whole < end.time { start } else { end }
+}
+
+pub fn pose_at(time: Instant, start: Sample, end: Sample) -> Pose {
+  if time.whole >= end.time { return Pose.of(end.angles) }
+  Pose.of(start.angles).toward(Pose.of(end.angles), time.share_of(start.time, end.time))
 }

@@ -5,8 +5,9 @@ import json
 import streams
 import system
 import ./arm { Arm }
-import ./events { Event, Scanner }
+import ./events { Scanner }
 import ./logs
+import ./record { Record }
 import ./report
 import ./selection { Saved }
 
@@ -24,17 +25,17 @@ Options is cli.Cli { arm as "-a --arm", filters as "-f --filters", logs as "LOG"
 // The ways that a run can stop early. Each one holds the message for the user.
 type Failure = undecided(Text) | bad_input(Text)
 
-// An event is printed only if the filters pick it.
-claim before print_event(_, event) { last selection.picks(event: event) returned true }
+// A record is printed only if the filters pick it.
+claim before print_record(_, record) { last selection.picks(record: record) returned true }
 
 // A filter that can't decide stops the run: nothing more is read, asked or printed.
 claim before logs.Reader.add_line(_, _) { selection.picks never failed }
 claim before selection.picks(_, _) { selection.picks never failed }
-claim never uses Console except [print_header, print_event, cli.read, cli.report]
+claim never uses Console except [print_header, print_record, cli.read, cli.report]
 
 fn print_header() { Console.print(report.header) }
 
-fn print_event(log: Str, event: Event) { Console.print(report.row(log, event)) }
+fn print_record(log: Str, record: Record) { Console.print(report.row(log, record)) }
 
 fn read_arm(file: cli.File) -> Arm {
   Arm.read(io.read(file.path())) catch json.Error(e) {
@@ -43,36 +44,36 @@ fn read_arm(file: cli.File) -> Arm {
 }
 
 fn read_filters(file: cli.File) -> List<Saved> {
-  selection.parse(io.read_text(file.path())) catch selection.Invalid(e) {
+  selection.parse(io.read_text(file.path()), :events) catch selection.Invalid(e) {
     fail Failure.bad_input("{file.text()}:{e.line}: {e.message}")
   }
 }
 
-fn print_picked(events: [Event], saved: [Saved], filters: cli.File, log: cli.FileOrDash) {
-  claim after selection.picks(_, event) returned true { print_event(event: event) called }
+fn print_picked(records: [Record], saved: [Saved], filters: cli.File, log: cli.FileOrDash) {
+  claim after selection.picks(_, record) returned true { print_record(record: record) called }
   claim every selection.picks(_, _) failed undecided {
     fails Failure(:undecided(message)) and message.ends_with("{undecided.obstacle}")
   }
 
-  // The filters are asked about each event once, and each pick is printed once.
+  // The filters are asked about each record once, and each pick is printed once.
   claim if succeeds {
-    every event in events { selection.picks(event: event) called }
+    every record in records { selection.picks(record: record) called }
   }
 
-  claim if succeeds { selection.picks.calls.size == events.size }
+  claim if succeeds { selection.picks.calls.size == records.size }
   claim if succeeds {
-    print_event.calls.size == selection.picks.calls.count(call => call.result == true)
+    print_record.calls.size == selection.picks.calls.count(call => call.result == true)
   }
 
-  for event in events {
-    is_picked = selection.picks(saved, event) catch e {
-      what = "the {event.threshold.kind.name} event of joint {event.threshold.joint} at time {event.time} in {log.text()}"
+  for record in records {
+    is_picked = selection.picks(saved, record) catch e {
+      what = "{record.description()} in {log.text()}"
       fail Failure.undecided(
         "{filters.text()}:{e.line}: this filter can't decide {what}: {e.obstacle}"
       )
     }
 
-    if is_picked { print_event(log.text(), event) }
+    if is_picked { print_record(log.text(), record) }
   }
 }
 
@@ -106,7 +107,10 @@ fn scan_log(log: cli.FileOrDash, arm: Arm, saved: [Saved], filters: cli.File) {
 
     claim (scanner is not none)
       == (old scanner is not none or logs.Reader.add_line returned some(_))
-    claim after Scanner.advance(_, _) returned found { print_picked(events: found) called }
+    claim after Scanner.advance(_, _) returned found {
+      print_picked(records: found.map(event => Record.event(event))) called
+    }
+
     claim print_picked.calls.size <= 1
 
     // A scanner that started again would forget what it had reported.
@@ -114,7 +118,7 @@ fn scan_log(log: cli.FileOrDash, arm: Arm, saved: [Saved], filters: cli.File) {
 
     sample = reader.add_line(line) else return
     if edit scanner is some(started) {
-      print_picked(started.advance(sample), saved, filters, log)
+      print_picked(started.advance(sample).map(event => Record.event(event)), saved, filters, log)
     } else {
       scanner = Scanner.new(arm, sample)
     }
@@ -124,7 +128,7 @@ fn scan_log(log: cli.FileOrDash, arm: Arm, saved: [Saved], filters: cli.File) {
 }
 
 fn run(options: Options) {
-  claim after selection.picks(_, event) returned true { print_event(event: event) called }
+  claim after selection.picks(_, record) returned true { print_record(record: record) called }
   claim every selection.picks(_, _) failed undecided {
     fails Failure(:undecided(message)) and message.ends_with("{undecided.obstacle}")
   }

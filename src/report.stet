@@ -1,18 +1,25 @@
-// Writes events as rows of CSV, without line endings.
+// Writes events and stays as rows of CSV, without line endings.
 import csv
 import printf
 import ./events { Event }
+import ./record { Record }
+import ./stays { Stay }
 
 pub const header = "log,time,joint,kind,side,direction,margin,program,line,j1,j2,j3,j4,j5,j6"
 
-pub fn row(log: Str, event: Event) -> Text {
+pub fn row(log: Str, record: Record) -> Text {
+  (cells, pose) = match record {
+    :event(event) => (event_cells(log, event), event.pose)
+    :stay(stay) => (stay_cells(log, stay), stay.pose)
+  }
+
   var writer = csv.Writer.for_programs(',', line_ending: :lf)
-  writer.write_row(cells(log, event) + event.pose.rounded().map(angle => "{angle}"))
+  writer.write_row(cells + pose.rounded().map(angle => "{angle}"))
   writer.take_text().trim_suffix("\n")
 }
 
 // The cells from `log` to `line`, in the header's order.
-fn cells(log: Str, event: Event) -> List<Text> {
+fn event_cells(log: Str, event: Event) -> List<Text> {
   claim result.size == 9
   claim parsed_int(result[2]) == event.threshold.joint
   claim result[3] == event.threshold.kind.name and result[4] == event.threshold.side.name
@@ -34,5 +41,32 @@ fn cells(log: Str, event: Event) -> List<Text> {
     "{threshold.margin}",
     printf.replace_control_chars(event.program else ""),
     if event.line is some(line) { "{line}" } else { "" },
+  ]
+}
+
+// The cells from `log` to `open`, in the header's order.
+fn stay_cells(log: Str, stay: Stay) -> List<Text> {
+  claim result.size == 13
+  claim parsed_int(result[2]) == stay.zone.joint
+  claim result[3] == stay.zone.kind.name and result[4] == stay.side.name
+  claim parsed_int(result[5]) == stay.span.margin
+  claim if stay.program is none { result[6] == "" }
+  claim if stay.line is some(line) { parsed_int(result[7]) == line } else { result[7] == "" }
+  claim parsed_int(result[11]) == stay.visits and result[12] == stay.open.word
+
+  [
+    printf.replace_control_chars(log),
+    "{stay.span.time}",
+    "{stay.zone.joint}",
+    stay.zone.kind.name,
+    stay.side.name,
+    "{stay.span.margin}",
+    printf.replace_control_chars(stay.program else ""),
+    if stay.line is some(line) { "{line}" } else { "" },
+    "{stay.span.start}",
+    "{stay.span.end}",
+    "{stay.duration()}",
+    "{stay.visits}",
+    stay.open.word,
   ]
 }

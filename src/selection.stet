@@ -1,35 +1,36 @@
 // The engineers' saved filters, which decide what's printed.
 import filters { Filter, Name, Operand, Value }
-import ./events { Event }
-import ./record
+import ./record { Mode, Record, field, is_field, is_never, max_places, typo }
 
 // `line` is where the filter is in its file, counting from 1.
 pub data Saved { line: Int, filter: Filter }
 
 pub data Invalid { line: Int, message: Text }
 
-// The filter on this line couldn't say whether it matches an event.
+// The filter on this line couldn't say whether it matches a record.
 pub data Undecided { line: Int, obstacle: Obstacle }
-pub type Obstacle = lacks(Name) | has_no_parts(Name) | mismatch(Operand, Operand)
+pub type Obstacle = lacks(Name, Mode) | has_no_parts(Name) | mismatch(Operand, Operand)
 
-// Whether any part of a filter tests one of the event's fields for equality with a value that it
+// Whether any part of a filter tests one of the record's fields for equality with a value that it
 // never has. `depth` counts the `any(…)` around the filter, which a name has to step out of.
-spec fn has_typo(filter: Filter, depth: Int) -> Bool {
+spec fn has_typo(filter: Filter, depth: Int, mode: Mode) -> Bool {
   match filter {
-    :all_of(parts) | :any_of(parts) | :none_of(parts) => any part in parts { has_typo(part, depth) }
-    :exists(_, inner) => has_typo(inner, depth + 1)
+    :all_of(parts) | :any_of(parts) | :none_of(parts) => any part in parts {
+      has_typo(part, depth, mode)
+    }
+    :exists(_, inner) => has_typo(inner, depth + 1, mode)
     :compare(:field(name), :equal, :value(value)) | :compare(:value(value), :equal, :field(name)) =>
-      name.levels_up == depth and record.is_never(name.text, value)
+      name.levels_up == depth and is_never(mode, name.text, value)
     :one_of(:field(name), values) => name.levels_up == depth
-      and any value in values { record.is_never(name.text, value) }
+      and any value in values { is_never(mode, name.text, value) }
     else => false
   }
 }
 
 // Reads one filter from each line that isn't blank or a comment.
-pub fn parse(file: Str) -> List<Saved> {
+pub fn parse(file: Str, mode: Mode) -> List<Saved> {
   claim if succeeds {
-    every each in result { not has_typo(each.filter, 0) }
+    every each in result { not has_typo(each.filter, 0, mode) }
   }
 
   var saved = List<Saved>()
@@ -50,12 +51,9 @@ pub fn parse(file: Str) -> List<Saved> {
       }
     }
 
-    if first_typo(filter, 0) is some(message) { fail Invalid { line, message } }
+    if first_typo(filter, 0, mode) is some(message) { fail Invalid { line, message } }
     if has_long_number(filter) {
-      fail Invalid {
-        line,
-        message: "a number has more than {record.max_places} digits after the point",
-      }
+      fail Invalid { line, message: "a number has more than {max_places} digits after the point" }
     }
 
     saved.push(Saved { line, filter })
@@ -65,17 +63,17 @@ pub fn parse(file: Str) -> List<Saved> {
 }
 
 // Returns the message for the first value in a filter that its field never has.
-fn first_typo(filter: Filter, depth: Size) -> Text? {
-  claim (result is not none) == has_typo(filter, depth)
+fn first_typo(filter: Filter, depth: Size, mode: Mode) -> Text? {
+  claim (result is not none) == has_typo(filter, depth, mode)
 
   match filter {
     :all_of(parts) | :any_of(parts) | :none_of(parts) =>
-      parts.filter_map(part => first_typo(part, depth)).first()
-    :exists(_, inner) => first_typo(inner, depth + 1)
+      parts.filter_map(part => first_typo(part, depth, mode)).first()
+    :exists(_, inner) => first_typo(inner, depth + 1, mode)
     :compare(:field(name), :equal, :value(value)) | :compare(:value(value), :equal, :field(name))
-      if name.levels_up == depth => record.typo(name.text, value)
+      if name.levels_up == depth => typo(mode, name.text, value)
     :one_of(:field(name), values) if name.levels_up == depth =>
-      values.filter_map(value => record.typo(name.text, value)).first()
+      values.filter_map(value => typo(mode, name.text, value)).first()
     else => none
   }
 }
@@ -89,106 +87,113 @@ fn has_long_number(filter: Filter) -> Bool {
   }
 }
 
-fn is_long(value: Value) -> Bool {
-  value is :decimal(number) and number.size().1 > record.max_places
+fn is_long(value: Value) -> Bool { value is :decimal(number) and number.size().1 > max_places }
+
+// What a filter says of a record, or none if it can't decide. Records have no related rows.
+pub fn verdict(filter: Filter, record: Record) -> Bool? {
+  filter.evaluate(name => field(record, name), (_, _) => none)
 }
 
-// What a filter says of an event, or none if it can't decide. Events have no related rows.
-pub fn verdict(filter: Filter, event: Event) -> Bool? {
-  filter.evaluate(name => record.field(event, name), (_, _) => none)
-}
-
-// Returns whether some filter matches the event. All of them are asked, so that one filter's match
+// Returns whether some filter matches the record. All of them are asked, so that one filter's match
 // never hides another's mistake.
-pub fn picks(saved: [Saved], event: Event) -> Bool {
-  claim fails == any each in saved { verdict(each.filter, event) is none }
+pub fn picks(saved: [Saved], record: Record) -> Bool {
+  claim fails == any each in saved { verdict(each.filter, record) is none }
   claim if succeeds {
-    result == any each in saved { verdict(each.filter, event) == true }
+    result == any each in saved { verdict(each.filter, record) == true }
   }
 
   // The failure points to a filter that can't decide, and gives a true reason.
   claim if fails Undecided(failure) {
     any each in saved {
-      each.line == failure.line and explains(failure.obstacle, each.filter, event)
+      each.line == failure.line and explains(failure.obstacle, each.filter, record)
     }
   }
 
   var is_picked = false
   for Saved { line, filter } in saved {
-    matches = verdict(filter, event) else fail Undecided { line, obstacle: obstacle(filter, event) }
+    matches = verdict(filter, record)
+      else fail Undecided { line, obstacle: obstacle(filter, record) }
     if matches { is_picked = true }
   }
 
   is_picked
 }
 
-spec fn is_lacking(operand: Operand) -> Bool {
-  operand is :field(name) and not record.is_field(name)
+spec fn is_lacking(operand: Operand, mode: Mode) -> Bool {
+  operand is :field(name) and not is_field(mode, name)
 }
 
 // Whether an obstacle is true of a test in the filter that's undecided, as is each group around it.
-spec fn explains(obstacle: Obstacle, filter: Filter, event: Event) -> Bool {
-  verdict(filter, event) is none and match filter {
+spec fn explains(obstacle: Obstacle, filter: Filter, record: Record) -> Bool {
+  mode = record.mode()
+  verdict(filter, record) is none and match filter {
     :all_of(parts) | :any_of(parts) | :none_of(parts) => any part in parts {
-      explains(obstacle, part, event)
+      explains(obstacle, part, record)
     }
-    :compare(left, _, right) => blames(obstacle, left, right)
-    :one_of(operand, values) if not is_lacking(operand) => any value in values {
-      blames(obstacle, operand, :value(value))
+    :compare(left, _, right) => blames(obstacle, left, right, mode)
+    :one_of(operand, values) if not is_lacking(operand, mode) => any value in values {
+      blames(obstacle, operand, :value(value), mode)
     }
-    :one_of(operand, _) | :is_null(operand) => blames(obstacle, operand, operand)
-    :exists(relation, _) => blames(obstacle, :field(relation), :field(relation))
+    :one_of(operand, _) | :is_null(operand) => blames(obstacle, operand, operand, mode)
+    :exists(relation, _) => blames(obstacle, :field(relation), :field(relation), mode)
   }
 }
 
-// A test that uses a field which events lack has to be blamed on such a field.
-spec fn blames(obstacle: Obstacle, left: Operand, right: Operand) -> Bool {
+// A test that uses a field which the record lacks has to be blamed on such a field.
+spec fn blames(obstacle: Obstacle, left: Operand, right: Operand, mode: Mode) -> Bool {
   match obstacle {
-    :lacks(name) => not record.is_field(name)
+    :lacks(name, lacked_by) => lacked_by == mode
+      and not is_field(mode, name)
       and (left is :field(a) and a == name or right is :field(b) and b == name)
-    :has_no_parts(name) => record.is_field(name) and left is :field(a) and a == name
-    :mismatch(a, b) =>
-      identical(a, left) and identical(b, right) and not is_lacking(left) and not is_lacking(right)
+    :has_no_parts(name) => is_field(mode, name) and left is :field(a) and a == name
+    :mismatch(a, b) => identical(a, left)
+      and identical(b, right)
+      and not is_lacking(left, mode)
+      and not is_lacking(right, mode)
   }
 }
 
 // Finds what keeps a filter from deciding. It looks only in the parts that are undecided, so it
 // never blames a field that the answer doesn't depend on.
-fn obstacle(filter: Filter, event: Event) -> Obstacle {
-  proved require verdict(filter, event) is none
-  claim explains(result, filter, event)
+fn obstacle(filter: Filter, record: Record) -> Obstacle {
+  proved require verdict(filter, record) is none
+  claim explains(result, filter, record)
 
   match filter {
     :all_of(parts) | :any_of(parts) | :none_of(parts) => {
-      part = parts.first_where(each => verdict(each, event) is none)
+      part = parts.first_where(each => verdict(each, record) is none)
         else panic("an undecided group has an undecided part")
-      obstacle(part, event)
+      obstacle(part, record)
     }
     :compare(left, _, right) =>
-      lacking(left, event) else lacking(right, event) else :mismatch(left, right)
-    :one_of(operand, values) => lacking(operand, event) else {
+      lacking(left, record) else lacking(right, record) else :mismatch(left, right)
+    :one_of(operand, values) => lacking(operand, record) else {
       value = values.first_where(
-        each => verdict(:compare(operand, :equal, :value(each)), event) is none
+        each => verdict(:compare(operand, :equal, :value(each)), record) is none
       ) else panic("an undecided list has a value that can't be compared")
       :mismatch(operand, :value(value))
     }
-    :is_null(operand) => lacking(operand, event) else panic("any value is null or isn't")
-    :exists(relation, _) => lacking(:field(relation), event) else :has_no_parts(relation)
+    :is_null(operand) => lacking(operand, record) else panic("any value is null or isn't")
+    :exists(relation, _) => lacking(:field(relation), record) else :has_no_parts(relation)
   }
 }
 
-fn lacking(operand: Operand, event: Event) -> Obstacle? {
-  if operand is :field(name) and record.field(event, name) is none { :lacks(name) } else { none }
+fn lacking(operand: Operand, record: Record) -> Obstacle? {
+  if operand is :field(name) and field(record, name) is none {
+    :lacks(name, record.mode())
+  } else {
+    none
+  }
 }
 
 pub Obstacle is Shown {
   fn text(self) -> Text {
-    claim if self is :lacks(name) { result.starts_with("it lacks the field \"{name.text}\"") }
+    claim if self is :lacks(name, _) { result.starts_with("it lacks the field \"{name.text}\"") }
 
     match self {
-      :lacks(name) => {
-        fields = record.Field.all.map(field => field.name).join(", ")
-        "it lacks the field \"{name.text}\" (events have {fields})"
+      :lacks(name, mode) => {
+        fields = mode.field_names().join(", ")
+        "it lacks the field \"{name.text}\" ({mode.name} have {fields})"
       }
       :has_no_parts(name) => "it lacks any field inside \"{name.text}\", which is a single value"
       :mismatch(left, right) =>

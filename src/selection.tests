@@ -1,8 +1,11 @@
 import big { Integer }
 import ./arm { Threshold }
 import ./crossing { Boundary }
+import ./events { Event }
 import ./instant { Instant }
 import ./pose { Pose }
+import ./stays { Stay }
+import ./zones { Span, Zone }
 
 fn event_at(time: Instant) -> Event {
   boundary = Boundary { angle: 100, zone: :above }
@@ -18,10 +21,12 @@ fn event_at(time: Instant) -> Event {
 
 const usual = event_at(Instant.between(0, 1000, 1, 3))
 
-fn outcome(file: Str, event: Event = usual) -> Text {
-  saved = parse(file) catch e { return "line {e.line} is invalid: {e.message}" }
-  is_picked = picks(saved, event) catch e {
-    return if e.obstacle is :lacks(name) {
+fn outcome(file: Str, event: Event = usual) -> Text { outcome_for(file, :event(event)) }
+
+fn outcome_for(file: Str, record: Record) -> Text {
+  saved = parse(file, record.mode()) catch e { return "line {e.line} is invalid: {e.message}" }
+  is_picked = picks(saved, record) catch e {
+    return if e.obstacle is :lacks(name, _) {
       "line {e.line} lacks {name.text}"
     } else {
       "{e.obstacle}"
@@ -357,4 +362,58 @@ test "a list is refused for its first typo, even after a value that matches or c
 
 test "a joint's number with too many places is refused as a typo" {
   expect outcome("joint = 1e-400").starts_with("line 1 is invalid: joint is never 1e-400: ")
+}
+
+const usual_stay = Stay {
+  zone: Zone { joint: 4, kind: :warning, side: :upper, origin: 100, width: 20 },
+  side: :upper,
+  span: Span {
+    start: Instant.between(0, 1000, 1, 3),
+    end: Instant.between(2000, 2001, 3, 4),
+    time: Instant.between(1000, 1001, 1, 2),
+    margin: -7,
+  },
+  visits: 3,
+  open: :neither,
+  program: "weld_door",
+  line: 12,
+  pose: Pose.of([0, 0, 0, 107, 0, 0]),
+}
+
+fn stay_outcome(file: Str, stay: Stay = usual_stay) -> Text { outcome_for(file, :stay(stay)) }
+
+test "every field of a stay can be tested, and its times are compared exactly" {
+  filter = each(
+    `joint = 4 and kind = "warning" and side = "upper" and margin = -7`,
+    `program = "weld_door" and line = 12`,
+    `duration = 1668 and visits = 3 and open = "none"`,
+    "time = 1000.5 and end = 2000.75",
+    "start > 333.{"3".repeat(30)} and start < 333.{"3".repeat(29)}4",
+  )
+  expect stay_outcome(filter) == "picked" and stay_outcome("not ({filter})") == "passed over"
+}
+
+test "a duration that's too long for an Int is compared exactly" {
+  (start, end) = (Instant.at(Int.min_value()), Instant.at(Int.max_value()))
+  longest = Stay { ..usual_stay, span: Span { ..usual_stay.span, start, end } }
+  expect stay_outcome("duration = 18446744073709551615 and duration > 0", longest) == "picked"
+  expect stay_outcome("duration = 18446744073709551614", longest) == "passed over"
+}
+
+test "stays and events lack each other's own fields" {
+  expect stay_outcome(`direction = "enter"`) == "line 1 lacks direction"
+  expect stay_outcome(`direction = "enter" or joint = 4`) == "picked"
+  name = each("start", "end", "duration", "visits", "open")
+  expect outcome("{name} = \"no\"") == "line 1 lacks {name}"
+}
+
+test "a stay's filters are refused for the same typos as an event's, and for those in open" {
+  for pair in Pair.all {
+    filter = "{pair.field} = {pair.value}"
+    expect stay_outcome(filter).contains("invalid") == (pair.typo is not none)
+  }
+
+  expect stay_outcome(`open in ("start", "end", "both", "none")`) == "picked"
+  expect stay_outcome(each(`open = "neither"`, `true or open not in ("end", "neither")`))
+    == `line 1 is invalid: open is never "neither": it can be "start", "end", "both" or "none"`
 }

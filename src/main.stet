@@ -1,4 +1,4 @@
-// limit-events --arm FILE --filters FILE LOG...
+// limit-events [--stays [--merge N]] --arm FILE --filters FILE LOG...
 import cli
 import io
 import json
@@ -6,21 +6,27 @@ import streams
 import system
 import ./arm { Arm }
 import ./events { Scanner }
+import ./finder { Finder, Search }
 import ./logs
-import ./record { Record }
+import ./record { Mode, Record }
 import ./report
 import ./selection { Saved }
+import ./stays { Merge, Tracker }
 
 // Prints the limit, warning and wrist-flip events in joint logs that a saved filter picks.
 data Options {
   arm: cli.File,      // the arm's soft limits, warning margins and flip band, as JSON
   filters: cli.File,  // the saved filters, one on each line
+  stays: Bool,        // print stays instead of events: how close, where and for how long
+  merge: Merge?,      // make one stay of visits that are at most N microseconds apart
   logs: Logs,         // the logs, as CSV, or - for standard input
-}
+} where stays or merge is none, "--merge needs --stays"
 
 type Logs = List<cli.FileOrDash> where it.size > 0
 
-Options is cli.Cli { arm as "-a --arm", filters as "-f --filters", logs as "LOG" }
+Options is cli.Cli {
+  arm as "-a --arm", filters as "-f --filters", merge as "--merge N", logs as "LOG"
+}
 
 // The ways that a run can stop early. Each one holds the message for the user.
 type Failure = undecided(Text) | bad_input(Text)
@@ -33,7 +39,7 @@ claim before logs.Reader.add_line(_, _) { selection.picks never failed }
 claim before selection.picks(_, _) { selection.picks never failed }
 claim never uses Console except [print_header, print_record, cli.read, cli.report]
 
-fn print_header() { Console.print(report.header) }
+fn print_header(mode: Mode) { Console.print(report.header(mode)) }
 
 fn print_record(log: Str, record: Record) { Console.print(report.row(log, record)) }
 
@@ -43,8 +49,8 @@ fn read_arm(file: cli.File) -> Arm {
   }
 }
 
-fn read_filters(file: cli.File) -> List<Saved> {
-  selection.parse(io.read_text(file.path()), :events) catch selection.Invalid(e) {
+fn read_filters(file: cli.File, mode: Mode) -> List<Saved> {
+  selection.parse(io.read_text(file.path()), mode) catch selection.Invalid(e) {
     fail Failure.bad_input("{file.text()}:{e.line}: {e.message}")
   }
 }
@@ -91,40 +97,42 @@ fn each_line<E>(log: cli.FileOrDash, handle: fn([u8]) fails E) {
   }
 }
 
-// Prints each of a log's picked events, as soon as it's found.
-fn scan_log(log: cli.FileOrDash, arm: Arm, saved: [Saved], filters: cli.File) {
-  var reader = logs.Reader.new(), scanner: Scanner? = none
+// Prints each of a log's picked records, as soon as it's settled.
+fn scan_log(log: cli.FileOrDash, search: Search, saved: [Saved], filters: cli.File) {
+  // The stays that are left are printed at the log's end, and never if the log is refused.
+  claim if succeeds and Finder.new called { Finder.finish.calls.size == 1 }
+  claim after Finder.finish(_) returned left { print_picked(records: left) called }
+  claim before Finder.finish(_) { each_line returned _ and logs.Reader.finish returned _ }
+
+  var reader = logs.Reader.new(), finder: Finder? = none
   each_line(log, line => {
-    // Each line is read, its sample is scanned, and the events are passed on once.
+    // Each line is read, its sample is scanned, and the records are passed on once.
     claim logs.Reader.add_line(line: line) called
     claim after logs.Reader.add_line(_, _) returned some(sample) {
-      if old scanner is none {
-        Scanner.new(first: sample) called
+      if old finder is none {
+        Finder.new(first: sample) called
       } else {
-        Scanner.advance(next: sample) called
+        Finder.advance(next: sample) called
       }
     }
 
-    claim (scanner is not none)
-      == (old scanner is not none or logs.Reader.add_line returned some(_))
-    claim after Scanner.advance(_, _) returned found {
-      print_picked(records: found.map(event => Record.event(event))) called
-    }
-
+    claim (finder is not none) == (old finder is not none or logs.Reader.add_line returned some(_))
+    claim after Finder.advance(_, _) returned found { print_picked(records: found) called }
     claim print_picked.calls.size <= 1
 
-    // A scanner that started again would forget what it had reported.
-    claim if old scanner is not none { Scanner.new never called }
+    // A finder that started again would forget what it had reported.
+    claim if old finder is not none { Finder.new never called }
 
     sample = reader.add_line(line) else return
-    if edit scanner is some(started) {
-      print_picked(started.advance(sample).map(event => Record.event(event)), saved, filters, log)
+    if edit finder is some(started) {
+      print_picked(started.advance(sample), saved, filters, log)
     } else {
-      scanner = Scanner.new(arm, sample)
+      finder = Finder.new(search, sample)
     }
   })
 
   reader.finish()
+  if finder is some(started) { print_picked(started.finish(), saved, filters, log) }
 }
 
 fn run(options: Options) {
@@ -140,15 +148,22 @@ fn run(options: Options) {
   }
 
   claim before Scanner.new(scanned, _) { last Arm.read returned read and scanned == read }
+  claim before Tracker.new(tracked, merge, _) {
+    last Arm.read returned read and tracked == read and merge == (options.merge else 0)
+  }
+
+  claim if options.stays { Scanner.new never called } else { Tracker.new never called }
+  claim before selection.parse(_, mode) { (mode is :stays) == options.stays }
   claim before selection.picks(asked, _) {
     last selection.parse returned read and identical(asked, read)
   }
 
-  arm = read_arm(options.arm)
-  saved = read_filters(options.filters)
-  print_header()
+  mode: Mode = if options.stays { :stays } else { :events }
+  search = Search { arm: read_arm(options.arm), mode, merge: options.merge else 0 }
+  saved = read_filters(options.filters, mode)
+  print_header(mode)
   for log in options.logs {
-    scan_log(log, arm, saved, options.filters) catch logs.Damage(e) {
+    scan_log(log, search, saved, options.filters) catch logs.Damage(e) {
       fail Failure.bad_input("{log.text()}:{e.line}: {e.message}")
     }
   }
@@ -165,7 +180,7 @@ fn main() -> u8 {
   // Apart from `--help`, an exit code of 0 means that the whole run was done.
   claim if result == 0 { run returned _ or cli.read failed _ }
 
-  // Input that can't be read never passes for a log with no events.
+  // Input that can't be read never passes for a log with nothing to report.
   claim if logs.Reader.add_line failed _ or logs.Reader.finish failed _ { result == 2 }
   claim if Arm.read failed _ or selection.parse failed _ { result == 2 }
   claim if io.read failed _ or io.read_text failed _ or io.reader_or_stdin failed _ { result == 2 }

@@ -379,3 +379,151 @@ test "a reader that goes away ends the tool with 141" with scenarios {
     expect process.wait_for_exit(1m) == 141
   })
 }
+
+const stays_header =
+  "log,time,joint,kind,side,margin,program,line,start,end,duration,visits,open,j1,j2,j3,j4,j5,j6\n"
+
+const example_log: Str = embed "../example/log.csv"
+
+const example_stays: List<Text> = [
+  "log.csv,200000,4,limit,upper,-3000,weld_door,12,166666+2/3,300000,133334,1,none,26000,-31000,46000,188000,8000,90000\n",
+  "log.csv,200000,4,warning,upper,-3000,weld_door,12,55555+5/9,376923+1/13,321368,1,none,26000,-31000,46000,188000,8000,90000\n",
+  "log.csv,450000,5,flip,upper,0,park,1,412500,487500,75000,1,none,33500,-33500,48500,166000,0,90000\n",
+]
+
+fn run_stays(filters: Str, log: Str, options: Str = "log.csv") -> CommandResult {
+  write_file("arm.json", example_arm)
+  write_file("log.csv", log)
+  run_filters(filters, "--stays {options}")
+}
+
+test "a stay says how close a joint came, where, and for how long" with scenarios {
+  merge = each("", "--merge 0 ", "--merge 3600000000 ")
+  with_tool(() => {
+    expect run_stays("true", example_log, "{merge}log.csv")
+      == CommandResult { stdout: stays_header + example_stays.join("") }
+    expect run_stays("true", columns) == CommandResult { stdout: stays_header }
+  })
+}
+
+test "a stay can be open at a log's start or end, and never merges with another log's"
+    with scenarios {
+  log = columns
+    + "0,-171000,0,0,0,-1000,0,weld,1\n"
+    + "1000,-172000,0,0,0,-2000,0,weld,2\n"
+    + "2000,-172000,0,0,0,-5000,0,weld,3\n"
+  with_tool(() => {
+    write_file("b.csv", columns + "2500,-170000,0,0,0,0,0,,\n")
+    expect run_stays("true", log, "--merge 1000 log.csv b.csv") == CommandResult {
+      stdout: stays_header
+        + "log.csv,0,5,flip,lower,1000,weld,1,0,1333+1/3,1334,1,start,-171000,0,0,0,-1000,0\n"
+        + "log.csv,1000,1,limit,lower,-2000,weld,2,0,2000,2000,1,both,-172000,0,0,0,-2000,0\n"
+        + "log.csv,1000,1,warning,lower,-2000,weld,2,0,2000,2000,1,both,-172000,0,0,0,-2000,0\n"
+        + "b.csv,2500,1,limit,lower,0,,,2500,2500,0,1,both,-170000,0,0,0,0,0\n"
+        + "b.csv,2500,1,warning,lower,0,,,2500,2500,0,1,both,-170000,0,0,0,0,0\n"
+        + "b.csv,2500,5,flip,upper,0,,,2500,2500,0,1,both,-170000,0,0,0,0,0\n",
+    }
+  })
+}
+
+test "noise at a warning merges into one stay, up to the exact gap" with scenarios {
+  log = columns
+    + "0,0,0,0,174000,50000,0,weld,1\n"
+    + "1000,0,0,0,176000,50000,0,weld,2\n"
+    + "2000,0,0,0,174000,50000,0,weld,3\n"
+    + "3000,0,0,0,176000,50000,0,weld,4\n"
+    + "4000,0,0,0,178000,50000,0,weld,5\n"
+    + "5000,0,0,0,175000,50000,0,weld,6\n"
+    + "5500,0,0,0,174999,50000,0,weld,7\n"
+    + "6001,0,0,0,175002,50000,0,weld,8\n"
+    + "7001,0,0,0,175000,50000,0,weld,9\n"
+    + "7501,0,0,0,174000,50000,0,weld,10\n"
+    + "8001,0,0,0,174999,50000,0,weld,11\n"
+    + "8002,0,0,0,175002,50000,0,weld,12\n"
+    + "8003,0,0,0,174999,50000,0,weld,13\n"
+    + "9000,0,0,0,170000,50000,0,weld,14\n"
+  with_tool(() => {
+    expect run_stays("true", log, "--merge 1000 log.csv") == CommandResult {
+      stdout: stays_header
+        + "log.csv,4000,4,warning,upper,7000,weld,5,500,7001,6501,3,none,0,0,0,178000,50000,0\n"
+        + "log.csv,8002,4,warning,upper,9998,weld,12,8001+1/3,8002+2/3,2,1,none,0,0,0,175002,50000,0\n",
+    }
+  })
+}
+
+test "filters pick whole stays" with scenarios {
+  filters = """
+    kind = "warning" and margin < 2000 and program starts_with "weld"
+    duration = 0 and open = "none"
+    kind = "flip" and start <= 1000
+    """
+  log = columns
+    + "0,0,0,0,0,9000,330000,weld,1\n"
+    + "3000,0,0,0,0,-9000,349000,weld,2\n"
+    + "6000,0,0,0,0,-9000,330000,weld,3\n"
+    + "9000,0,0,0,0,-3000,341000,weld,4\n"
+    + "12000,0,0,0,0,-9000,330000,park,1\n"
+    + "15000,0,0,0,0,-9000,350000,park,2\n"
+    + "18000,0,0,0,0,-9000,330000,park,3\n"
+  with_tool(() => {
+    expect run_stays(filters, log) == CommandResult {
+      stdout: stays_header
+        + "log.csv,1500,5,flip,upper,0,weld,1,1000,2000,1000,1,none,0,0,0,0,0,339500\n"
+        + "log.csv,3000,6,warning,upper,1000,weld,2,1578+18/19,4421+1/19,2843,1,none,0,0,0,0,-9000,349000\n"
+        + "log.csv,9000,5,flip,lower,3000,weld,4,9000,9000,0,1,none,0,0,0,0,-3000,341000\n"
+        + "log.csv,15000,6,limit,upper,0,park,2,15000,15000,0,1,none,0,0,0,0,-9000,350000\n",
+    }
+  })
+}
+
+test "a filter that needs a direction stops the run at that stay" with scenarios {
+  with_tool(() => {
+    expect run_stays(`kind = "limit" or direction = "enter"`, example_log) == CommandResult {
+      exit_code: 1,
+      stdout: stays_header + example_stays[0],
+      stderr: "limit-events: saved:1: this filter can't decide the warning stay of joint 4 at time "
+        + "200000 in log.csv: it lacks the field \"direction\" (stays have time, joint, kind, side, "
+        + "margin, program, line, start, end, duration, visits, open)\n",
+    }
+  })
+}
+
+test "a mistyped value for open is refused" with scenarios {
+  with_tool(() => {
+    expect run_stays(`open = "no"`, example_log)
+      == refusal(`saved:1: open is never "no": it can be "start", "end", "both" or "none"`)
+  })
+}
+
+test "only the stays that were final are printed from a damaged log" with scenarios {
+  log = columns
+    + "0,160000,134000,0,0,50000,0,weld,1\n"
+    + "1000,168000,134000,0,0,50000,0,weld,2\n"
+    + "2000,160000,134000,0,0,50000,0,weld,3\n"
+    + "3000,160000,134000,0,0,50000,0,weld,4\n"
+    + "4000,160000,134000,151000,0,50000,0,weld,5\n"
+    + "4100,160000,134000,149000,0,50000,0,weld,6\n"
+    + "4200,160000,oops,0,0,50000,0,weld,7\n"
+  with_tool(() => {
+    expect run_stays("true", log, "--merge 500 log.csv") == refusal(
+      "log.csv:8: j2: must be a whole number",
+      stays_header
+        + "log.csv,1000,1,warning,upper,2000,weld,2,625,1375,750,1,none,168000,134000,0,0,50000,0\n",
+    )
+  })
+}
+
+test "--merge needs --stays, and a whole number up to an hour" with scenarios {
+  with_tool(() => {
+    for options in ["--merge 1000", "--merge 0"] {
+      outcome = run_filters("true", "{options} a.csv")
+      expect outcome.exit_code == 2 and outcome.stdout == ""
+      expect outcome.stderr.contains("--merge needs --stays")
+    }
+
+    for value in ["-1", "3600000001", "1.5", "1e3", "1ms", "", "99999999999999999999"] {
+      outcome = run_filters("true", "--stays --merge={value} a.csv")
+      expect outcome.exit_code == 2 and outcome.stdout == "" and outcome.stderr.contains("--merge")
+    }
+  })
+}

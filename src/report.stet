@@ -2,10 +2,13 @@
 import csv
 import printf
 import ./events { Event }
-import ./record { Record }
+import ./record { Mode, Record }
 import ./stays { Stay }
 
-pub const header = "log,time,joint,kind,side,direction,margin,program,line,j1,j2,j3,j4,j5,j6"
+pub table header(mode: Mode) -> Str {
+  :events => "log,time,joint,kind,side,direction,margin,program,line,j1,j2,j3,j4,j5,j6"
+  :stays  => "log,time,joint,kind,side,margin,program,line,start,end,duration,visits,open,j1,j2,j3,j4,j5,j6"
+}
 
 pub fn row(log: Str, record: Record) -> Text {
   (cells, pose) = match record {

@@ -306,7 +306,6 @@ pub fn running_at(time: Instant, start: Sample, end: Sample) -> read Sample {
   if time.whole < end.time { start } else { end }
 }
 
-pub fn pose_at(time: Instant, start: Sample, end: Sample) -> Pose {
-  if time.whole >= end.time { return Pose.of(end.angles) }
+pub inline fn pose_at(time: Instant, start: Sample, end: Sample) -> Pose {
   Pose.of(start.angles).toward(Pose.of(end.angles), time.share_of(start.time, end.time))
 }

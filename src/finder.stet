@@ -1,13 +1,22 @@
 // Turns one log's samples into the kind of record that the run asked for.
 import ./arm { Arm }
-import ./events { Sample, Scanner }
+import ./events { Event, Sample, Scanner }
 import ./record { Mode, Record }
-import ./stays { Merge, Tracker }
+import ./stays { Merge, Stay, Tracker }
 
 // What to look for in each log. `merge` only matters to stays.
 pub data Search { arm: Arm, mode: Mode, merge: Merge }
 
 pub type Finder = events(Scanner) | stays(Tracker)
+pub type Found = events(List<Event>) | stays(List<Stay>)
+
+// The records borrow what was found, since copying each event slows a busy log down.
+pub fn Found.records(self) -> List<Record> {
+  match self {
+    :events(events) => events.map(event => Record.event(event))
+    :stays(stays) => stays.map(stay => Record.stay(stay))
+  }
+}
 
 pub fn Finder.new(search: Search, first: Sample) -> Finder {
   claim match result {
@@ -26,7 +35,7 @@ pub fn Finder.new(search: Search, first: Sample) -> Finder {
 }
 
 // Moves on to the next sample, and returns the records that it settles.
-pub fn Finder.advance(edit self, next: Sample) -> List<Record> {
+pub fn Finder.advance(edit self, next: Sample) -> Found {
   claim if old self is :events(_) {
     Scanner.advance(next: next) called
   } else {
@@ -36,29 +45,23 @@ pub fn Finder.advance(edit self, next: Sample) -> List<Record> {
   claim (self is :events(_)) == (old self is :events(_))
   claim Scanner.advance.calls.size + Tracker.advance.calls.size == 1
   claim Scanner.new never called and Tracker.new never called
-  claim every Scanner.advance(_, _) returned found {
-    identical(result, found.map(event => Record.event(event)))
-  }
+  claim every Scanner.advance(_, _) returned found { identical(result, :events(found)) }
 
-  claim every Tracker.advance(_, _) returned found {
-    identical(result, found.map(stay => Record.stay(stay)))
-  }
+  claim every Tracker.advance(_, _) returned found { identical(result, :stays(found)) }
 
   match edit self {
-    :events(scanner) => scanner.advance(next).map(event => Record.event(event))
-    :stays(tracker) => tracker.advance(next).map(stay => Record.stay(stay))
+    :events(scanner) => :events(scanner.advance(next))
+    :stays(tracker) => :stays(tracker.advance(next))
   }
 }
 
 // Returns the records that only the end of the log settles.
-pub fn Finder.finish(self) -> List<Record> {
-  claim if self is :stays(_) { Tracker.finish called } else { result.size == 0 }
-  claim every Tracker.finish(_) returned left {
-    identical(result, left.map(stay => Record.stay(stay)))
-  }
+pub fn Finder.finish(self) -> Found {
+  claim if self is :stays(_) { Tracker.finish called } else { result is :events([]) }
+  claim every Tracker.finish(_) returned left { identical(result, :stays(left)) }
 
   match self {
-    :events(_) => []
-    :stays(tracker) => tracker.finish().map(stay => Record.stay(stay))
+    :events(_) => :events([])
+    :stays(tracker) => :stays(tracker.finish())
   }
 }

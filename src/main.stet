@@ -101,7 +101,7 @@ fn each_line<E>(log: cli.FileOrDash, handle: fn([u8]) fails E) {
 fn scan_log(log: cli.FileOrDash, search: Search, saved: [Saved], filters: cli.File) {
   // The stays that are left are printed at the log's end, and never if the log is refused.
   claim if succeeds and Finder.new called { Finder.finish.calls.size == 1 }
-  claim after Finder.finish(_) returned left { print_picked(records: left) called }
+  claim after Finder.finish(_) returned left { print_picked(records: left.records()) called }
   claim before Finder.finish(_) { each_line returned _ and logs.Reader.finish returned _ }
 
   var reader = logs.Reader.new(), finder: Finder? = none
@@ -117,7 +117,10 @@ fn scan_log(log: cli.FileOrDash, search: Search, saved: [Saved], filters: cli.Fi
     }
 
     claim (finder is not none) == (old finder is not none or logs.Reader.add_line returned some(_))
-    claim after Finder.advance(_, _) returned found { print_picked(records: found) called }
+    claim after Finder.advance(_, _) returned found {
+      print_picked(records: found.records()) called
+    }
+
     claim print_picked.calls.size <= 1
 
     // A finder that started again would forget what it had reported.
@@ -125,14 +128,16 @@ fn scan_log(log: cli.FileOrDash, search: Search, saved: [Saved], filters: cli.Fi
 
     sample = reader.add_line(line) else return
     if edit finder is some(started) {
-      print_picked(started.advance(sample), saved, filters, log)
+      print_picked(started.advance(sample).records(), saved, filters, log)
     } else {
       finder = Finder.new(search, sample)
     }
   })
 
   reader.finish()
-  if finder is some(started) { print_picked(started.finish(), saved, filters, log) }
+  if finder is some(started) {
+    print_picked(started.finish().records(), saved, filters, log)
+  }
 }
 
 fn run(options: Options) {

@@ -7,7 +7,7 @@ import ./events { Event }
 import ./instant { Denominator, Instant }
 import ./stays { Open, Stay }
 
-pub type Record = event(Event) | stay(Stay)
+pub type Record = event(read Event) | stay(read Stay)
 
 // Which kind of record a run prints.
 pub type Mode = events | stays

@@ -30,18 +30,19 @@ pub data Stay {
 
 pub fn Stay.duration(self) -> i128 { @span.start.until(@span.end) }
 
-// Makes a stay of one visit between two samples.
+// Makes a stay of one visit between two samples. A log's first sample is given as both.
 fn Stay.new(zone: Zone, visit: Span, from: Sample, to: Sample) -> Stay {
+  is_first = from.time == to.time
   running = running_at(visit.time, from, to)
   Stay {
     zone,
     side: zone.side_at(from.angles[zone.joint - 1]),
     span: visit,
     visits: 1,
-    open: if from.time == to.time { :start } else { :neither },
+    open: if is_first { :start } else { :neither },
     program: running.program,
     line: running.line,
-    pose: pose_at(visit.time, from, to),
+    pose: if is_first { Pose.of(to.angles) } else { pose_at(visit.time, from, to) },
   }
 }
 

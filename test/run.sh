@@ -61,5 +61,14 @@ expect_text err 'long.csv:4: a row is too long'
 expect_text err '-:4: a row is too long'
 [ ! -e read_to_end ] || { echo "a line of 20 MB was read to its end"; exit 1; }
 
+# A stay is printed once it's final, while the rest of its log is still to come.
+rm out
+{
+  cat a.csv; echo 8000,0,0,0,0,10000,0,park,1
+  for _ in $(seq 300); do grep -qs limit out && touch seen_early && break; sleep 0.1; done
+} | expect_exit 0 "$PROGRAM" --stays --arm arm.json --filters wrists -
+expect_text out '-,4000,4,limit,upper,-5000,weld_door,11,2666+2/3,4114+2/7,1448,1,none,'
+[ -e seen_early ] || { echo "a final stay wasn't printed until its log ended"; exit 1; }
+
 expect_exit 0 "$PROGRAM" --help
 expect_text out usage

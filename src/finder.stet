@@ -12,6 +12,13 @@ pub type Found = events(List<Event>) | stays(List<Stay>)
 
 // The records borrow what was found, since copying each event slows a busy log down.
 pub fn Found.records(self) -> List<Record> {
+  claim match self {
+    :events(events) => result.size == events.size
+      and every at, event in events { result[at] is :event(same) and identical(same, event) }
+    :stays(stays) => result.size == stays.size
+      and every at, stay in stays { result[at] is :stay(same) and identical(same, stay) }
+  }
+
   match self {
     :events(events) => events.map(event => Record.event(event))
     :stays(stays) => stays.map(stay => Record.stay(stay))

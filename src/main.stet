@@ -99,6 +99,12 @@ fn each_line<E>(log: cli.FileOrDash, handle: fn([u8]) fails E) {
 
 // Prints each of a log's picked records, as soon as it's settled.
 fn scan_log(log: cli.FileOrDash, search: Search, saved: [Saved], filters: cli.File) {
+  claim if succeeds { selection.picks never failed }
+  claim if each_line failed _ or io.Reader.next failed _ { fails }
+  claim every selection.picks(_, _) failed undecided {
+    fails Failure(:undecided(message)) and message.ends_with("{undecided.obstacle}")
+  }
+
   // The stays that are left are printed at the log's end, and never if the log is refused.
   claim if succeeds and Finder.new called { Finder.finish.calls.size == 1 }
   claim after Finder.finish(_) returned left { print_picked(records: left.records()) called }
@@ -157,7 +163,7 @@ fn run(options: Options) {
     last Arm.read returned read and tracked == read and merge == (options.merge else 0)
   }
 
-  claim if options.stays { Scanner.new never called } else { Tracker.new never called }
+  claim before Finder.new(search, _) { (search.mode is :stays) == options.stays }
   claim before selection.parse(_, mode) { (mode is :stays) == options.stays }
   claim before selection.picks(asked, _) {
     last selection.parse returned read and identical(asked, read)

@@ -13,6 +13,25 @@ pub spec fn Instant.scaled(self) -> Int { @whole * @denominator + @numerator }
 
 pub spec fn Instant.is_at(self, time: Int) -> Bool { @whole == time and @numerator == 0 }
 
+// Any moment at all, as `top / bottom` microseconds. Unlike an Instant's, its numbers have no
+// limit.
+pub spec data Fraction { top: Int, bottom: Int } where bottom > 0
+
+pub spec fn Instant.exact(self) -> Fraction { Fraction { top: @scaled(), bottom: @denominator } }
+
+pub spec fn Fraction.is_at_most(self, other: Fraction) -> Bool {
+  @top * other.bottom <= other.top * @bottom
+}
+
+pub proof fn in_order(a: Fraction, b: Fraction, c: Fraction) {
+  claim if a.is_at_most(b) and b.is_at_most(c) { a.is_at_most(c) }
+}
+
+// Whether `later` is more than `gap` microseconds after this moment.
+pub spec fn Instant.is_apart(self, later: Instant, gap: Int) -> Bool {
+  (@scaled() + gap * @denominator) * later.denominator < later.scaled() * @denominator
+}
+
 pub fn Instant.at(time: Int) -> Instant { Instant { whole: time, numerator: 0, denominator: 1 } }
 
 // Returns the moment that's `part / total` of the way from `start` to `end`.
@@ -39,6 +58,8 @@ pub fn Instant.is_before(self, other: Instant) -> Bool {
 // Returns the microseconds from this moment to `other`, rounded up. Two times can be further apart
 // than an Int holds.
 pub fn Instant.until(self, other: Instant) -> i128 {
+  claim @is_apart(other, result - 1) and not @is_apart(other, result)
+
   has_extra = i128(@numerator) * other.denominator < i128(other.numerator) * @denominator
   i128(other.whole) - @whole + Int(has_extra)
 }

@@ -1,7 +1,7 @@
 // The zones that a joint should keep out of, and its visit to one between two samples.
 import ./arm { Arm, Joint, Kind, Margin, Side, joint_count }
-import ./crossing { Angle, Point, meeting_time }
-import ./instant { Instant }
+import ./crossing { Angle, Point, line_meets, meeting_time }
+import ./instant { Fraction, Instant, in_order }
 
 // The angles that leave a joint at most `width` of room. A limit and its warning both measure room
 // from the soft limit, which is `origin`. The flip band has no side, and measures it from zero.
@@ -10,8 +10,81 @@ pub data Zone { joint: Joint, kind: Kind, side: Side?, origin: Angle, width: Mar
 // Time in a zone. `margin` is the least room, and `time` is the earliest moment that had it.
 pub data Span { start: Instant, end: Instant, time: Instant, margin: Int }
 
+// The moment that's `part / total` of the way from one sample to the next.
+pub spec data Share { part: Int, total: Int } where 0 <= part <= total, total > 0
+
+pub spec fn Share.time(self, from: Point, to: Point) -> Fraction {
+  Fraction { top: from.time * @total + (to.time - from.time) * @part, bottom: @total }
+}
+
+// The joint's angle at that moment, multiplied by `total`.
+spec fn Share.angle(self, from: Point, to: Point) -> Int {
+  from.angle * @total + (to.angle - from.angle) * @part
+}
+
+// The joint's room at that moment, multiplied by `share.total`.
+pub spec fn Zone.room_at(self, from: Point, to: Point, share: Share) -> Int {
+  offset = share.angle(from, to) - @origin * share.total
+  match @side {
+    some(:lower) => offset
+    some(:upper) => -offset
+    none => offset.abs()
+  }
+}
+
+pub spec fn Zone.is_in(self, from: Point, to: Point, share: Share) -> Bool {
+  @room_at(from, to, share) <= @width * share.total
+}
+
+pub spec fn Span.covers(self, moment: Fraction) -> Bool {
+  @start.exact().is_at_most(moment) and moment.is_at_most(@end.exact())
+}
+
+// Whether the room at this moment is at least `margin`, and more if it's before `time`.
+pub spec fn Zone.is_no_worse(
+  self,
+  time: Instant,
+  margin: Int,
+  from: Point,
+  to: Point,
+  share: Share,
+) -> Bool {
+  if time.exact().is_at_most(share.time(from, to)) {
+    @room_at(from, to, share) >= margin * share.total
+  } else {
+    @room_at(from, to, share) > margin * share.total
+  }
+}
+
+// Whether a span's time is between these samples, and the joint has just its margin of room then.
+pub spec fn Zone.has_margin(self, span: Span, from: Point, to: Point) -> Bool {
+  any share: Share { @is_worst(span.time, span.margin, from, to, share) }
+}
+
+spec fn Zone.is_worst(
+  self,
+  time: Instant,
+  margin: Int,
+  from: Point,
+  to: Point,
+  share: Share,
+) -> Bool {
+  time.exact().is_at_most(share.time(from, to))
+    and share.time(from, to).is_at_most(time.exact())
+    and @room_at(from, to, share) == margin * share.total
+}
+
 // Lists an arm's zones in the order of their rows.
 pub fn of_arm(arm: Arm) -> List<Zone> {
+  claim every zone in result { zone.belongs_to(arm) }
+  claim every joint: Joint, kind: Kind, side: Side {
+    if arm.has_kind(joint, kind) { result.has(Zone.of(arm, joint, kind, side)) }
+  }
+
+  claim every later in 0..result.size {
+    every earlier in 0..later { result[earlier].rank() < result[later].rank() }
+  }
+
   var all = List<Zone>()
   for joint in 1..=joint_count {
     for kind in Kind.all {
@@ -24,8 +97,30 @@ pub fn of_arm(arm: Arm) -> List<Zone> {
   all
 }
 
+// A number that rises with the joint, then from limit to warning to flip, and from lower to upper.
+pub spec fn Zone.rank(self) -> Int { 6 * @joint + 2 * Int(@kind) + Int(@side == :upper) }
+
+pub spec fn Zone.belongs_to(self, arm: Arm) -> Bool {
+  arm.has_kind(@joint, @kind) and self == Zone.of(arm, @joint, @kind, @side else :lower)
+}
+
 // Both sides of the flip band give the same zone.
 pub fn Zone.of(arm: Arm, joint: Joint, kind: Kind, side: Side) -> Zone {
+  claim result.joint == joint and result.kind == kind
+  claim if kind is :flip {
+    result.side is none and result.origin == 0
+  } else {
+    result.side == side and result.origin == arm.angle_of(joint, :limit, side)
+  }
+
+  claim every angle: Angle {
+    result.has(angle) == match (kind, side) {
+      (:flip, _) => -arm.flip_band <= angle <= arm.flip_band
+      (_, :lower) => angle <= arm.angle_of(joint, kind, side)
+      (_, :upper) => angle >= arm.angle_of(joint, kind, side)
+    }
+  }
+
   limits = arm.limits(joint)
   origin = if side is :lower { limits.min } else { limits.max }
   match kind {
@@ -54,28 +149,171 @@ pub fn Zone.side_at(self, angle: Angle) -> Side {
 // first sample has none before it, and is given as both.
 pub fn Zone.visit(self, from: Point, to: Point) -> Span? {
   require from.time < to.time or from == to
+  claim every share: Share {
+    @is_in(from, to, share) == (result is some(span) and span.covers(share.time(from, to)))
+  }
+
+  claim if result is some(span) {
+    every share: Share { @is_no_worse(span.time, span.margin, from, to, share) }
+  }
+
+  claim if result is some(span) { @has_margin(span, from, to) and span.margin <= @width }
+  claim if result is some(span) { span.covers(span.time.exact()) }
+  claim if @has(from.angle) or @has(to.angle) { result is not none }
+  claim if result is some(span) {
+    from.time <= span.start.whole
+      and span.start.is_at(from.time) == @has(from.angle)
+      and (if @has(to.angle) { span.end.is_at(to.time) } else { span.end.whole < to.time })
+  }
 
   (time, margin) = @closest(from, to)
   if margin > @width { return none }
-  Span {
-    start: if @has(from.angle) { Instant.at(from.time) } else { @edge_time(from, to, from.angle) },
-    end: if @has(to.angle) { Instant.at(to.time) } else { @edge_time(from, to, to.angle) },
+  span = Span {
+    start: if @has(from.angle) {
+      Instant.at(from.time)
+    } else {
+      meeting_time(from, to, @edge(from.angle))
+    },
+    end: if @has(to.angle) { Instant.at(to.time) } else { meeting_time(from, to, @edge(to.angle)) },
     time,
     margin,
   }
+
+  prove every share: Share { @is_in(from, to, share) == span.covers(share.time(from, to)) } by {
+    covers_the_visit(self, span, from, to, share)
+  }
+
+  prove every share: Share {
+    if @is_worst(time, margin, from, to, share) { span.covers(time.exact()) }
+  } by {
+    covers_its_time(self, span, from, to, share)
+  }
+
+  span
 }
 
 // Returns the earliest moment with the least room between two samples, and that room.
 fn Zone.closest(self, from: Point, to: Point) -> (Instant, Int) {
-  if @side is none and min(from.angle, to.angle) < @origin < max(from.angle, to.angle) {
-    return (meeting_time(from, to, @origin), 0)
+  proved require from.time < to.time or from == to
+  claim every share: Share { @is_no_worse(result.0, result.1, from, to, share) }
+  claim any share: Share { @is_worst(result.0, result.1, from, to, share) }
+  claim result.1 == if @passes_zero(from, to) { 0 } else { min(@room(from.angle), @room(to.angle)) }
+
+  if @passes_zero(from, to) {
+    time = meeting_time(from, to, @origin)
+    prove every share: Share { @is_no_worse(time, 0, from, to, share) } by {
+      time_follows_angle(from, to, @origin, time, share)
+    }
+
+    proof worst_at(self, time, 0, from, to, Share {
+      part: (@origin - from.angle).abs(),
+      total: (to.angle - from.angle).abs(),
+    })
+
+    return (time, 0)
   }
 
   nearer = if @room(to.angle) < @room(from.angle) { to } else { from }
+  prove every share: Share {
+    @is_no_worse(Instant.at(nearer.time), @room(nearer.angle), from, to, share)
+  } by {
+    time_is_between(from, to, share)
+    room_is_straight(self, from, to, share)
+  }
+
+  proof worst_at(self, Instant.at(nearer.time), @room(nearer.angle), from, to, Share {
+    part: Int(nearer != from),
+    total: 1,
+  })
+
   (Instant.at(nearer.time), @room(nearer.angle))
 }
 
-// Returns when the joint is on the edge of the zone that faces the angle `outside`.
-fn Zone.edge_time(self, from: Point, to: Point, outside: Angle) -> Instant {
-  meeting_time(from, to, if outside < @origin { @origin - @width } else { @origin + @width })
+fn Zone.passes_zero(self, from: Point, to: Point) -> Bool {
+  @side is none and min(from.angle, to.angle) < @origin < max(from.angle, to.angle)
+}
+
+// Returns the angle at the edge of the zone that faces the angle `outside`.
+fn Zone.edge(self, outside: Angle) -> Int {
+  if outside < @origin { @origin - @width } else { @origin + @width }
+}
+
+// These lemmas turn comparisons of times into comparisons of angles, which are simpler.
+proof fn time_is_between(from: Point, to: Point, share: Share) {
+  require from.time <= to.time
+  claim Instant.at(from.time).exact().is_at_most(share.time(from, to))
+  claim share.time(from, to).is_at_most(Instant.at(to.time).exact())
+  claim Instant.at(to.time).exact().is_at_most(share.time(from, to))
+    == (from.time == to.time or share.part == share.total)
+}
+
+proof fn time_follows_angle(from: Point, to: Point, angle: Int, time: Instant, share: Share) {
+  require from.time < to.time, from.angle != to.angle, line_meets(from, to, angle, time)
+
+  spec beyond = share.angle(from, to) - angle * share.total
+  claim time.exact().is_at_most(share.time(from, to))
+    == if from.angle < to.angle { beyond >= 0 } else { beyond <= 0 }
+  claim share.time(from, to).is_at_most(time.exact())
+    == if from.angle < to.angle { beyond <= 0 } else { beyond >= 0 }
+
+  unfold line_meets(from, to, angle, time)
+  later = share.time(from, to).top * time.denominator - time.scaled() * share.total
+  prove later * (to.angle - from.angle) == beyond * ((to.time - from.time) * time.denominator)
+  same_signs(later, to.angle - from.angle, beyond, (to.time - from.time) * time.denominator)
+}
+
+proof fn same_signs(a: Int, factor: Int, b: Int, positive: Int) {
+  require a * factor == b * positive, factor != 0, positive > 0
+  claim a.sign() == if factor > 0 { b.sign() } else { -b.sign() }
+}
+
+proof fn room_is_straight(zone: Zone, from: Point, to: Point, share: Share) {
+  require not zone.passes_zero(from, to)
+  claim zone.room_at(from, to, share)
+    == zone.room(from.angle) * (share.total - share.part) + zone.room(to.angle) * share.part
+}
+
+proof fn worst_at(zone: Zone, time: Instant, margin: Int, from: Point, to: Point, share: Share) {
+  require zone.is_worst(time, margin, from, to, share)
+  claim any found: Share { zone.is_worst(time, margin, from, to, found) }
+}
+
+proof fn covers_the_visit(zone: Zone, span: Span, from: Point, to: Point, share: Share) {
+  require from.time < to.time or from == to
+  require zone.has(from.angle) or zone.has(to.angle) or zone.passes_zero(from, to)
+  require if zone.has(from.angle) {
+    span.start == Instant.at(from.time)
+  } else {
+    line_meets(from, to, zone.edge(from.angle), span.start)
+  }
+
+  require if zone.has(to.angle) {
+    span.end == Instant.at(to.time)
+  } else {
+    line_meets(from, to, zone.edge(to.angle), span.end)
+  }
+
+  claim zone.is_in(from, to, share) == span.covers(share.time(from, to))
+
+  time_is_between(from, to, share)
+  if not zone.has(from.angle) {
+    time_follows_angle(from, to, zone.edge(from.angle), span.start, share)
+  }
+
+  if not zone.has(to.angle) {
+    time_follows_angle(from, to, zone.edge(to.angle), span.end, share)
+  }
+
+  prove min(from.angle, to.angle) * share.total
+    <= share.angle(from, to)
+    <= max(from.angle, to.angle) * share.total
+}
+
+proof fn covers_its_time(zone: Zone, span: Span, from: Point, to: Point, share: Share) {
+  require zone.is_worst(span.time, span.margin, from, to, share), span.margin <= zone.width
+  require zone.is_in(from, to, share) == span.covers(share.time(from, to))
+  claim span.covers(span.time.exact())
+
+  in_order(span.start.exact(), share.time(from, to), span.time.exact())
+  in_order(span.time.exact(), share.time(from, to), span.end.exact())
 }

@@ -1,9 +1,11 @@
 // Turns one log's samples into stays.
-import ./arm { Arm, Side }
+part proofs/stays
+
+import ./arm { Arm, Joint, Kind, Side }
 import ./events { Sample, pose_at, running_at }
-import ./instant { Instant }
+import ./instant { Fraction, Instant, in_order }
 import ./pose { Pose }
-import ./zones { Span, Zone }
+import ./zones { Share, Span, Zone }
 
 // The longest gap between two visits of one stay, in microseconds.
 pub type Merge = Int where 0 <= it <= 3_600_000_000
@@ -63,30 +65,195 @@ fn Stay.extend(edit self, visit: Span, from: Sample, to: Sample) {
 // Whether no sample after the one at `now` could change a stay that ends at `end`. That depends
 // only on its end, so stays become final in the order of their rows.
 fn is_final(end: Instant, now: Int, merge: Merge) -> Bool {
+  claim result
+    == (end.is_apart(Instant.at(now), 0) and end.scaled() <= (now - merge) * end.denominator)
+
   end.whole < now and Instant.at(now).until(end) <= -merge
 }
 
+// Two samples in a row. A log's first step has its first sample as both.
+pub data Step { from: Sample, to: Sample }
+
+// Whether the span includes this moment, whose room is no less than the span's margin.
+spec fn accounts_for(zone: Zone, span: Span, step: Step, share: Share) -> Bool {
+  opaque
+  (from, to) = (step.from.point(zone.joint), step.to.point(zone.joint))
+  span.covers(share.time(from, to)) and zone.is_no_worse(span.time, span.margin, from, to, share)
+}
+
+spec fn is_in(zone: Zone, step: Step, share: Share) -> Bool {
+  opaque
+  zone.is_in(step.from.point(zone.joint), step.to.point(zone.joint), share)
+}
+
+// Whether every moment in the zone is accounted for by one of the spans.
+spec fn covers_all(zone: Zone, spans: [Span], steps: [Step]) -> Bool {
+  opaque
+  every step in steps {
+    every share: Share {
+      if is_in(zone, step, share) {
+        any span in spans { accounts_for(zone, span, step, share) }
+      }
+    }
+  }
+}
+
+// Whether the span's time is inside it, and the joint really had its margin of room then.
+spec fn is_real(zone: Zone, span: Span, steps: [Step]) -> Bool {
+  opaque
+  span.covers(span.time.exact()) and span.margin <= zone.width and any step in steps {
+    zone.has_margin(span, step.from.point(zone.joint), step.to.point(zone.joint))
+  }
+}
+
+// Whether every moment in the zone lies in one of the zone's stays.
+spec fn is_covered(zone: Zone, stays: [Stay], steps: [Step]) -> Bool {
+  opaque
+  every step in steps {
+    every share: Share {
+      (from, to) = (step.from.point(zone.joint), step.to.point(zone.joint))
+      if zone.is_in(from, to, share) {
+        any stay in stays { stay.zone == zone and stay.span.covers(share.time(from, to)) }
+      }
+    }
+  }
+}
+
+// Whether no moment of the span, even in a gap, has less room than its margin.
+spec fn hides_nothing(zone: Zone, span: Span, steps: [Step]) -> Bool {
+  opaque
+  every step in steps {
+    every share: Share {
+      (from, to) = (step.from.point(zone.joint), step.to.point(zone.joint))
+      if span.covers(share.time(from, to)) {
+        zone.is_no_worse(span.time, span.margin, from, to, share)
+      }
+    }
+  }
+}
+
+// Whether there's a gap of more than `merge` between two spans.
+spec fn are_apart(a: Span, b: Span, merge: Merge) -> Bool {
+  a.end.is_apart(b.start, merge) or b.end.is_apart(a.start, merge)
+}
+
 // One zone, and its stay that isn't final yet.
-type Watch { zone: Zone, merge: Merge, pending: Stay? = none }
+type Watch {
+  zone: Zone,
+  merge: Merge,
+  pending: Stay?,
+  steps: ProofOnly<List<Step>>,
+  finished: ProofOnly<List<Span>>,  // of the stays that `advance` has returned
+}
+  claim @steps.size > 0
+  claim covers_all(@zone, @finished + spans_of(@pending), @steps)
+  claim every span in @finished {
+    is_real(@zone, span, @steps) and is_final(span.end, @steps[@steps.size - 1].to.time, @merge)
+  }
+  claim every a in @finished {
+    every b in @finished { a == b or are_apart(a, b, @merge) }
+  }
+  claim is_pending(@zone, @merge, @pending, @steps[@steps.size - 1].to)
+  claim if @pending is some(stay) {
+    is_real(@zone, stay.span, @steps)
+      and every span in @finished { span.end.is_apart(stay.span.start, @merge) }
+  }
+
+spec fn spans_of(pending: Stay?) -> [Span] {
+  if pending is some(stay) { [stay.span] } else { [] }
+}
+
+spec fn Watch.spans(self) -> [Span] { @finished + spans_of(@pending) }
+
+// Whether a zone's pending stay is up to date with the latest sample.
+spec fn is_pending(zone: Zone, merge: Merge, pending: Stay?, last: Sample) -> Bool {
+  is_inside = zone.has(last.angles[zone.joint - 1])
+  stay = pending else return not is_inside
+  stay.zone == zone
+    and not is_final(stay.span.end, last.time, merge)
+    and if is_inside { stay.span.end.is_at(last.time) } else { stay.span.end.whole < last.time }
+}
+
+fn Watch.new(zone: Zone, merge: Merge, first: Sample) -> Watch {
+  claim result.zone == zone and result.merge == merge and result.finished.size == 0
+  claim result.steps == [Step { from: first, to: first }]
+
+  visit = visit_in(zone, first, first)
+  Watch {
+    zone,
+    merge,
+    pending: visit.map(span => Stay.new(zone, span, first, first)),
+    steps: proof_only([Step { from: first, to: first }]),
+    finished: proof_only([]),
+  }
+}
 
 // Follows the joint from one sample to the next, and returns the stays that become final.
 fn Watch.advance(edit self, from: Sample, to: Sample) -> List<Stay> {
-  var finished = List<Stay>()
-  if @zone.visit(from.point(@zone.joint), to.point(@zone.joint)) is some(visit) {
-    if edit @pending is some(stay) and stay.span.end.until(visit.start) <= @merge {
-      stay.extend(visit, from, to)
-    } else {
-      if @pending.take() is some(stay) { finished.push(stay) }
-      @pending = Stay.new(@zone, visit, from, to)
-    }
+  proved require from == @steps[@steps.size - 1].to and from.time < to.time
+  claim @zone == old @zone and @merge == old @merge and @steps == old @steps + [Step { from, to }]
+  claim @finished == old @finished + result.map(stay => stay.span)
+  claim every stay in result {
+    stay.zone == @zone and not is_final(stay.span.end, from.time, @merge)
   }
 
+  claim result.size <= 1 or (result.size == 2 and result[0].span.end.is_before(result[1].span.end))
+
+  spec step = Step { from, to }
+  spec (before, steps) = (@finished + spans_of(@pending), @steps + [step])
+  prove every span in before { is_real(@zone, span, steps) } by {
+    stays_real(@zone, span, @steps, step)
+  }
+
+  prove every span in @finished { is_final(span.end, to.time, @merge) }
+
+  var finished = List<Stay>()
+  if visit_in(@zone, from, to) is some(visit) {
+    proof stays_real(@zone, visit, @steps, step)
+    if edit @pending is some(stay) and stay.span.end.until(visit.start) <= @merge {
+      spec shorter = stay.span
+      stay.extend(visit, from, to)
+      proof covered_by_longer(@zone, @finished, shorter, visit, stay.span, @steps, step)
+      prove covers_all(@zone, @finished + [stay.span], steps)
+    } else {
+      proof covered_by_new(@zone, before, visit, @steps, step)
+      prove not @zone.has(from.angles[@zone.joint - 1])
+      prove every span in @finished { span.end.is_apart(visit.start, @merge) } by {
+        final_is_apart(span.end, from.time, visit.start, @merge)
+      }
+
+      if @pending.take() is some(stay) {
+        proof apart_is_final(@zone, stay.span.end, visit, steps, to.time, @merge)
+        finished.push(stay)
+      }
+
+      @pending = Stay.new(@zone, visit, from, to)
+      prove @finished + finished.map(stay => stay.span) + spans_of(@pending) == before + [visit]
+    }
+  } else {
+    proof covered_still(@zone, before, @steps, step)
+  }
+
+  spec after = @finished + finished.map(stay => stay.span) + spans_of(@pending)
+  prove covers_all(@zone, after, steps)
   if @pending is some(stay) and is_final(stay.span.end, to.time, @merge) {
     finished.push(stay)
     @pending = none
   }
 
+  @steps = proof_only(steps)
+  @finished = proof_only(@finished + finished.map(stay => stay.span))
+  prove @finished + spans_of(@pending) == after
   finished
+}
+
+// Returns the zone's visit between two samples, if there is one.
+fn visit_in(zone: Zone, from: Sample, to: Sample) -> Span? {
+  proved require from.time < to.time or from == to
+  claim covers_all(zone, if result is some(span) { [span] } else { [] }, [Step { from, to }])
+  claim if result is some(span) { is_real(zone, span, [Step { from, to }]) }
+
+  zone.visit(from.point(zone.joint), to.point(zone.joint))
 }
 
 // Returns the stay that's left when the log ends with the sample `last`.
@@ -96,38 +263,226 @@ fn Watch.finish(self, last: Sample) -> Stay? {
   Stay { ..stay, open: if stay.open is :start { :both } else { :end } }
 }
 
-pub type Tracker { pub readonly last: Sample, watches: List<Watch> }
+pub type Tracker {
+  pub readonly arm: Arm,
+  pub readonly merge: Merge,
+  pub readonly last: Sample,
+  pub readonly steps: ProofOnly<List<Step>>,     // the whole log so far
+  pub readonly reported: ProofOnly<List<Stay>>,  // all that `advance` has returned
+  watches: List<Watch>,
+}
+  claim @steps.size > 0 and @steps[@steps.size - 1].to == @last
+  claim every watch in @watches { watch.merge == @merge and watch.steps == @steps }
+  // Each of the arm's zones is watched once.
+  claim every watch in @watches { watch.zone.belongs_to(@arm) }
+  claim every joint: Joint, kind: Kind, side: Side {
+    if @arm.has_kind(joint, kind) {
+      any watch in @watches { watch.zone == Zone.of(@arm, joint, kind, side) }
+    }
+  }
+  claim every later in 0..@watches.size {
+    every at in 0..later { @watches[at].zone.rank() < @watches[later].zone.rank() }
+  }
+  // What's been reported is just what the watches have finished.
+  claim every watch in @watches {
+    every span in watch.finished { has_stay(@reported, watch.zone, span) }
+  }
+  claim every stay in @reported {
+    any watch in @watches { watch.zone == stay.zone and watch.finished.has(stay.span) }
+  }
+  claim is_in_order(@reported)
+
+spec fn has_stay(stays: [Stay], zone: Zone, span: Span) -> Bool {
+  any stay in stays { stay.zone == zone and stay.span == span }
+}
+
+// Whether stays are in order of their exact ends, and then of their zones, with none repeated.
+pub spec fn is_in_order(stays: [Stay]) -> Bool {
+  every later in 0..stays.size {
+    every at in 0..later {
+      (a, b) = (stays[at], stays[later])
+      a.span.end.is_before(b.span.end)
+        or (not b.span.end.is_before(a.span.end) and a.zone.rank() < b.zone.rank())
+    }
+  }
+}
+
+// Whether stays are in order of their zones, and each zone's are in order of their ends.
+spec fn is_by_zone(stays: [Stay]) -> Bool {
+  every later in 0..stays.size {
+    every at in 0..later {
+      (a, b) = (stays[at], stays[later])
+      a.zone.rank() < b.zone.rank() or (a.zone == b.zone and a.span.end.is_before(b.span.end))
+    }
+  }
+}
 
 pub fn Tracker.new(arm: Arm, merge: Merge, first: Sample) -> Tracker {
-  watches = zones.of_arm(arm).map(zone => Watch {
-    zone,
-    merge,
-    pending: zone.visit(first.point(zone.joint), first.point(zone.joint))
-      .map(visit => Stay.new(zone, visit, first, first)),
-  })
+  claim result.arm == arm and result.merge == merge and result.last == first
+  claim result.steps == [Step { from: first, to: first }] and result.reported.size == 0
 
-  Tracker { last: first, watches }
+  Tracker {
+    arm,
+    merge,
+    last: first,
+    steps: proof_only([Step { from: first, to: first }]),
+    reported: proof_only([]),
+    watches: zones.of_arm(arm).map(zone => Watch.new(zone, merge, first)),
+  }
 }
 
 // Moves on to the next sample, and returns the stays that no later one could change, in order.
 pub fn Tracker.advance(edit self, next: Sample) -> List<Stay> {
   require @last.time < next.time
+  claim @arm == old @arm and @merge == old @merge and @last == next
+  claim @steps == old @steps + [Step { from: old @last, to: next }]
+  claim identical(@reported, old @reported + result)
 
+  // No stay is given before it's final, or later than that.
+  claim every stay in result {
+    is_final(stay.span.end, next.time, @merge)
+      and not is_final(stay.span.end, (old @last).time, @merge)
+  }
+
+  prove every stay in @reported { is_final(stay.span.end, @last.time, @merge) }
   var finished = List<Stay>()
-  for edit watch in @watches { finished.append(watch.advance(@last, next)) }
-  @last = next
+  for at, edit watch in @watches {
+    invariant @watches.size == (old @watches).size
+    invariant every done in 0..at {
+      (was, now) = ((old @watches)[done], @watches[done])
+      now.zone == was.zone
+        and now.merge == @merge
+        and now.steps == @steps + [Step { from: @last, to: next }]
+    }
+
+    invariant every done in 0..at {
+      every span in (old @watches)[done].finished { @watches[done].finished.has(span) }
+    }
+
+    invariant every done in 0..at {
+      every span in @watches[done].finished {
+        (old @watches)[done].finished.has(span) or has_stay(finished, @watches[done].zone, span)
+      }
+    }
+
+    invariant every stay in finished {
+      any done in 0..at {
+        @watches[done].zone == stay.zone and @watches[done].finished.has(stay.span)
+      }
+    }
+
+    invariant every stay in finished {
+      is_final(stay.span.end, next.time, @merge) and not is_final(stay.span.end, @last.time, @merge)
+    }
+
+    invariant every stay in finished {
+      every left in at..@watches.size { stay.zone.rank() < (old @watches)[left].zone.rank() }
+    }
+
+    invariant is_by_zone(finished)
+
+    finished.append(watch.advance(@last, next))
+  }
+
   sort_by_end(edit finished)
+  proof still_in_order(@reported, finished, @last.time, @merge)
+  @steps = proof_only(@steps + [Step { from: @last, to: next }])
+  @reported = proof_only(@reported + finished)
+  @last = next
   finished
 }
 
 // Returns the stays that are left at the end of the log, in order.
 pub fn Tracker.finish(self) -> List<Stay> {
-  var left = @watches.filter_map(watch => watch.finish(@last))
+  claim is_in_order(@reported + result)
+
+  // Every moment in a zone lies in one of that zone's stays.
+  claim every joint: Joint, kind: Kind, side: Side {
+    if @arm.has_kind(joint, kind) {
+      is_covered(Zone.of(@arm, joint, kind, side), @reported + result, @steps)
+    }
+  }
+
+  // It lies in no other, since a zone's stays are too far apart to merge.
+  claim every a in @reported + result {
+    every b in @reported + result {
+      if a.zone == b.zone and a.span != b.span { are_apart(a.span, b.span, @merge) }
+    }
+  }
+
+  // The joint really had each stay's margin at its time, and never less, nor as little any earlier.
+  claim every stay in @reported + result {
+    stay.zone.belongs_to(@arm) and is_real(stay.zone, stay.span, @steps)
+  }
+
+  claim every stay in @reported + result { hides_nothing(stay.zone, stay.span, @steps) }
+
+  var left = List<Stay>()
+  for at, watch in @watches {
+    invariant every done in @watches[..at] {
+      every span in spans_of(done.pending) { has_stay(left, done.zone, span) }
+    }
+
+    invariant every stay in left {
+      any done in @watches[..at] { done.zone == stay.zone and done.pending?.span == stay.span }
+    }
+
+    invariant every stay in left { not is_final(stay.span.end, @last.time, @merge) }
+    invariant every stay in left {
+      every rest in at..@watches.size { stay.zone.rank() < @watches[rest].zone.rank() }
+    }
+
+    invariant is_by_zone(left)
+
+    if watch.finish(@last) is some(stay) { left.push(stay) }
+  }
+
   sort_by_end(edit left)
+  proof still_in_order(@reported, left, @last.time, @merge)
+  spec all = @reported + left
+  prove every watch in @watches {
+    every span in watch.spans() { has_stay(all, watch.zone, span) }
+  }
+
+  prove every stay in all {
+    any watch in @watches { watch.zone == stay.zone and watch.spans().has(stay.span) }
+  }
+
+  prove every watch in @watches { is_covered(watch.zone, all, @steps) } by {
+    stays_cover(watch.zone, watch.spans(), all, @steps)
+  }
+
+  prove every watch in @watches { is_sound(watch.zone, watch.spans(), @steps, @merge) }
+  prove every watch in @watches {
+    every span in watch.spans() { hides_nothing(watch.zone, span, @steps) }
+  } by {
+    nothing_is_hidden(watch.zone, watch.spans(), @steps, @merge)
+  }
+
+  prove every a in @watches {
+    every b in @watches {
+      if a.zone == b.zone { a.spans() == b.spans() }
+    }
+  }
+
   left
 }
 
 // The sort is stable, so stays that end together keep the order of their zones.
 fn sort_by_end(edit stays: List<Stay>) {
+  proved require is_by_zone(stays)
+  claim is_permutation(stays, old stays) and is_in_order(stays)
+
+  // The sort needs `is_before` to be a true ordering.
+  prove every a in stays {
+    every b in stays {
+      every c in stays {
+        if a.span.end.is_before(c.span.end) {
+          a.span.end.is_before(b.span.end) or b.span.end.is_before(c.span.end)
+        }
+      }
+    }
+  }
+
   stays.sort_with((a, b) => a.span.end.is_before(b.span.end))
 }

@@ -67,9 +67,9 @@ test "the earliest and latest times overflow nothing" {
 type SmallAngle = Int where -5 <= it <= 5
 type Gap = Int where 1 <= it <= 3
 type SmallMerge = Int where 0 <= it <= 5
-data Step { gap: Gap, angles: [SmallAngle; 6] }
+data Move { gap: Gap, angles: [SmallAngle; 6] }
 
-fn samples_of(first: Step, rest: [Step]) -> List<Sample> {
+fn samples_of(first: Move, rest: [Move]) -> List<Sample> {
   var samples = List<Sample>(), time = -3
   for index, step in [first].list() + rest.first_items(6) {
     time += step.gap
@@ -156,8 +156,8 @@ fn walk_zones(samples: [Sample], merge: Int) -> List<(Int, Kind, Modeled)> {
 }
 
 test "the stays are those that a slow walk along the path finds" (
-  first: Step,
-  rest: List<Step>,
+  first: Move,
+  rest: List<Move>,
   merge: SmallMerge,
 ) {
   samples = samples_of(first, rest)
@@ -188,8 +188,8 @@ test "the stays are those that a slow walk along the path finds" (
 }
 
 test "without merging, stays begin at the enter events after the first sample" (
-  first: Step,
-  rest: List<Step>,
+  first: Move,
+  rest: List<Move>,
 ) {
   samples = samples_of(first, rest)
   var scanner = Scanner.new(test_arm, samples[0])

@@ -2,6 +2,7 @@
 part proofs/stays
 
 import ./arm { Arm, Joint, Kind, Side }
+import ./crossing { line_meets }
 import ./events { Sample, pose_at, running_at }
 import ./instant { Fraction, Instant, in_order }
 import ./pose { Pose }
@@ -195,6 +196,19 @@ fn Watch.advance(edit self, from: Sample, to: Sample) -> List<Stay> {
   claim @finished == old @finished + result.map(stay => stay.span)
   claim every stay in result {
     stay.zone == @zone and not is_final(stay.span.end, from.time, @merge)
+  }
+
+  // Without merging, a stay begins just where the joint enters the zone. No other's start moves.
+  claim @spans().size >= (old self).spans().size
+    and every at, span in (old self).spans() { @spans()[at].start == span.start }
+  claim if @merge == 0 {
+    (a, b) = (from.point(@zone.joint), to.point(@zone.joint))
+    count = (old self).spans().size
+    if @zone.is_entered(a.angle, b.angle) {
+      @spans().size == count + 1 and line_meets(a, b, @zone.edge(a.angle), @spans()[count].start)
+    } else {
+      @spans().size == count
+    }
   }
 
   claim result.size <= 1 or (result.size == 2 and result[0].span.end.is_before(result[1].span.end))
@@ -395,6 +409,7 @@ pub fn Tracker.advance(edit self, next: Sample) -> List<Stay> {
 // Returns the stays that are left at the end of the log, in order.
 pub fn Tracker.finish(self) -> List<Stay> {
   claim is_in_order(@reported + result)
+  claim every stay in result { not is_final(stay.span.end, @last.time, @merge) }
 
   // Every moment in a zone lies in one of that zone's stays.
   claim every joint: Joint, kind: Kind, side: Side {

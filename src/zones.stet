@@ -145,6 +145,28 @@ pub fn Zone.side_at(self, angle: Angle) -> Side {
   @side else if angle < @origin { :lower } else { :upper }
 }
 
+// Whether a move from outside the zone gets to it, or goes right through it.
+pub spec fn Zone.is_entered(self, from: Angle, to: Angle) -> Bool {
+  not @has(from) and if from < @origin { to >= @edge(from) } else { to <= @edge(from) }
+}
+
+// A zone is entered by just the moves that make an `enter` event, and at that event's angle.
+pub proof fn entries_are_events(
+  arm: Arm,
+  joint: Joint,
+  kind: Kind,
+  side: Side,
+  from: Angle,
+  to: Angle,
+) {
+  spec zone = Zone.of(arm, joint, kind, side)
+  claim arm.reaches(joint, kind, side, from, to)
+    == (arm.has_kind(joint, kind) and zone.is_entered(from, to) and zone.side_at(from) == side)
+  claim if arm.reaches(joint, kind, side, from, to) {
+    zone.edge(from) == arm.angle_of(joint, kind, side)
+  }
+}
+
 // Returns the part of the straight line between two samples that's in the zone, if any. A log's
 // first sample has none before it, and is given as both.
 pub fn Zone.visit(self, from: Point, to: Point) -> Span? {
@@ -159,7 +181,11 @@ pub fn Zone.visit(self, from: Point, to: Point) -> Span? {
 
   claim if result is some(span) { @has_margin(span, from, to) and span.margin <= @width }
   claim if result is some(span) { span.covers(span.time.exact()) }
-  claim if @has(from.angle) or @has(to.angle) { result is not none }
+  claim (result is not none) == (@has(from.angle) or @is_entered(from.angle, to.angle))
+  claim if result is some(span) and not @has(from.angle) {
+    line_meets(from, to, @edge(from.angle), span.start)
+  }
+
   claim if result is some(span) {
     from.time <= span.start.whole
       and span.start.is_at(from.time) == @has(from.angle)
@@ -234,7 +260,7 @@ fn Zone.passes_zero(self, from: Point, to: Point) -> Bool {
 }
 
 // Returns the angle at the edge of the zone that faces the angle `outside`.
-fn Zone.edge(self, outside: Angle) -> Int {
+pub fn Zone.edge(self, outside: Angle) -> Int {
   if outside < @origin { @origin - @width } else { @origin + @width }
 }
 

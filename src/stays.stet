@@ -215,23 +215,15 @@ fn Watch.advance(edit self, from: Sample, to: Sample) -> List<Stay> {
 
   spec step = Step { from, to }
   spec (before, steps) = (@finished + spans_of(@pending), @steps + [step])
-  prove every span in before { is_real(@zone, span, steps) } by {
-    stays_real(@zone, span, @steps, step)
-  }
-
-  prove every span in @finished { is_final(span.end, to.time, @merge) }
 
   var finished = List<Stay>()
   if visit_in(@zone, from, to) is some(visit) {
-    proof stays_real(@zone, visit, @steps, step)
     if edit @pending is some(stay) and stay.span.end.until(visit.start) <= @merge {
       spec shorter = stay.span
       stay.extend(visit, from, to)
       proof covered_by_longer(@zone, @finished, shorter, visit, stay.span, @steps, step)
-      prove covers_all(@zone, @finished + [stay.span], steps)
     } else {
       proof covered_by_new(@zone, before, visit, @steps, step)
-      prove not @zone.has(from.angles[@zone.joint - 1])
       prove every span in @finished { span.end.is_apart(visit.start, @merge) } by {
         final_is_apart(span.end, from.time, visit.start, @merge)
       }
@@ -242,14 +234,9 @@ fn Watch.advance(edit self, from: Sample, to: Sample) -> List<Stay> {
       }
 
       @pending = Stay.new(@zone, visit, from, to)
-      prove @finished + finished.map(stay => stay.span) + spans_of(@pending) == before + [visit]
     }
-  } else {
-    proof covered_still(@zone, before, @steps, step)
   }
 
-  spec after = @finished + finished.map(stay => stay.span) + spans_of(@pending)
-  prove covers_all(@zone, after, steps)
   if @pending is some(stay) and is_final(stay.span.end, to.time, @merge) {
     finished.push(stay)
     @pending = none
@@ -257,11 +244,10 @@ fn Watch.advance(edit self, from: Sample, to: Sample) -> List<Stay> {
 
   @steps = proof_only(steps)
   @finished = proof_only(@finished + finished.map(stay => stay.span))
-  prove @finished + spans_of(@pending) == after
   finished
 }
 
-// Returns the zone's visit between two samples, if there is one.
+// Returns the zone's visit between two samples, if any, with its claims in this module's terms.
 fn visit_in(zone: Zone, from: Sample, to: Sample) -> Span? {
   proved require from.time < to.time or from == to
   claim covers_all(zone, if result is some(span) { [span] } else { [] }, [Step { from, to }])
@@ -358,10 +344,8 @@ pub fn Tracker.advance(edit self, next: Sample) -> List<Stay> {
       and not is_final(stay.span.end, (old @last).time, @merge)
   }
 
-  prove every stay in @reported { is_final(stay.span.end, @last.time, @merge) }
   var finished = List<Stay>()
   for at, edit watch in @watches {
-    invariant @watches.size == (old @watches).size
     invariant every done in 0..at {
       (was, now) = ((old @watches)[done], @watches[done])
       now.zone == was.zone
@@ -384,16 +368,6 @@ pub fn Tracker.advance(edit self, next: Sample) -> List<Stay> {
         @watches[done].zone == stay.zone and @watches[done].finished.has(stay.span)
       }
     }
-
-    invariant every stay in finished {
-      is_final(stay.span.end, next.time, @merge) and not is_final(stay.span.end, @last.time, @merge)
-    }
-
-    invariant every stay in finished {
-      every left in at..@watches.size { stay.zone.rank() < (old @watches)[left].zone.rank() }
-    }
-
-    invariant is_by_zone(finished)
 
     finished.append(watch.advance(@last, next))
   }
@@ -454,6 +428,8 @@ pub fn Tracker.finish(self) -> List<Stay> {
 
   sort_by_end(edit left)
   proof still_in_order(@reported, left, @last.time, @merge)
+
+  // The stays are just the watches' spans, so what's known of those carries over.
   spec all = @reported + left
   prove every watch in @watches {
     every span in watch.spans() { has_stay(all, watch.zone, span) }

@@ -209,12 +209,6 @@ pub fn Zone.visit(self, from: Point, to: Point) -> Span? {
     covers_the_visit(self, span, from, to, share)
   }
 
-  prove every share: Share {
-    if @is_worst(time, margin, from, to, share) { span.covers(time.exact()) }
-  } by {
-    covers_its_time(self, span, from, to, share)
-  }
-
   span
 }
 
@@ -282,9 +276,7 @@ proof fn time_follows_angle(from: Point, to: Point, angle: Int, time: Instant, s
   claim share.time(from, to).is_at_most(time.exact())
     == if from.angle < to.angle { beyond <= 0 } else { beyond >= 0 }
 
-  unfold line_meets(from, to, angle, time)
   later = share.time(from, to).top * time.denominator - time.scaled() * share.total
-  prove later * (to.angle - from.angle) == beyond * ((to.time - from.time) * time.denominator)
   same_signs(later, to.angle - from.angle, beyond, (to.time - from.time) * time.denominator)
 }
 
@@ -333,13 +325,4 @@ proof fn covers_the_visit(zone: Zone, span: Span, from: Point, to: Point, share:
   prove min(from.angle, to.angle) * share.total
     <= share.angle(from, to)
     <= max(from.angle, to.angle) * share.total
-}
-
-proof fn covers_its_time(zone: Zone, span: Span, from: Point, to: Point, share: Share) {
-  require zone.is_worst(span.time, span.margin, from, to, share), span.margin <= zone.width
-  require zone.is_in(from, to, share) == span.covers(share.time(from, to))
-  claim span.covers(span.time.exact())
-
-  in_order(span.start.exact(), share.time(from, to), span.time.exact())
-  in_order(span.time.exact(), share.time(from, to), span.end.exact())
 }

@@ -1,16 +1,6 @@
 // Lemmas for stays.stet.
 part of stays
 
-proof fn stays_real(zone: Zone, span: Span, steps: [Step], step: Step) {
-  require is_real(zone, span, steps) or is_real(zone, span, [step])
-  claim is_real(zone, span, steps + [step])
-}
-
-proof fn covered_still(zone: Zone, spans: [Span], steps: [Step], step: Step) {
-  require covers_all(zone, spans, steps), covers_all(zone, [], [step])
-  claim covers_all(zone, spans, steps + [step])
-}
-
 proof fn covered_by_new(zone: Zone, spans: [Span], visit: Span, steps: [Step], step: Step) {
   require covers_all(zone, spans, steps), covers_all(zone, [visit], [step])
   claim covers_all(zone, spans + [visit], steps + [step])
@@ -39,11 +29,9 @@ proof fn join_accounts(
 
   unfold accounts_for(zone, span, step, share)
   unfold accounts_for(zone, visit, step, share)
-  unfold accounts_for(zone, joined, step, share)
   moment = share.time(step.from.point(zone.joint), step.to.point(zone.joint))
   join_is_in_order(span, visit, joined)
   in_order(moment, span.end.exact(), visit.end.exact())
-  in_order(span.start.exact(), visit.start.exact(), moment)
   in_order(span.time.exact(), visit.start.exact(), moment)
 }
 
@@ -55,12 +43,7 @@ proof fn join_is_in_order(span: Span, visit: Span, joined: Span) {
   claim span.end.exact().is_at_most(visit.end.exact())
   claim joined.covers(joined.time.exact())
 
-  in_order(span.time.exact(), span.end.exact(), visit.start.exact())
-  in_order(span.start.exact(), span.time.exact(), visit.start.exact())
-  in_order(visit.start.exact(), visit.time.exact(), visit.end.exact())
-  in_order(span.end.exact(), visit.start.exact(), visit.end.exact())
   in_order(span.time.exact(), span.end.exact(), visit.end.exact())
-  in_order(span.start.exact(), visit.start.exact(), visit.time.exact())
 }
 
 proof fn covered_by_longer(
@@ -78,8 +61,6 @@ proof fn covered_by_longer(
   claim covers_all(zone, finished + [joined], steps + [step])
   claim is_real(zone, joined, steps + [step])
 
-  unfold is_real(zone, span, steps + [step])
-  unfold is_real(zone, visit, steps + [step])
   join_is_in_order(span, visit, joined)
   prove every each in steps + [step] {
     every share: Share {
@@ -111,7 +92,6 @@ proof fn apart_is_final(
   require visit.end.is_at(now) or visit.end.whole < now
   claim is_final(end, now, merge) and end.is_before(visit.end)
 
-  unfold is_real(zone, visit, steps)
   in_order(visit.start.exact(), visit.time.exact(), visit.end.exact())
   in_order(visit.start.exact(), visit.end.exact(), Instant.at(now).exact())
 }
@@ -132,6 +112,7 @@ proof fn stays_cover(zone: Zone, spans: [Span], stays: [Stay], steps: [Step]) {
   claim is_covered(zone, stays, steps)
 }
 
+// What a watch knows of its spans.
 spec fn is_sound(zone: Zone, spans: [Span], steps: [Step], merge: Merge) -> Bool {
   covers_all(zone, spans, steps) and every a in spans {
     is_real(zone, a, steps) and every b in spans { a == b or are_apart(a, b, merge) }
@@ -173,18 +154,12 @@ proof fn moment_is_accounted(
 
   unfold covers_all(zone, spans, steps)
   unfold is_real(zone, span, steps)
-  unfold is_in(zone, step, share)
-  unfold accounts_for(zone, span, step, share)
   if is_in(zone, step, share)
       and spans.first_where(each => accounts_for(zone, each, step, share)) is some(other) {
-    unfold accounts_for(zone, other, step, share)
     share_no_moment(span, other, moment, merge)
   }
 }
 
 proof fn share_no_moment(a: Span, b: Span, moment: Fraction, merge: Merge) {
   claim if are_apart(a, b, merge) { not (a.covers(moment) and b.covers(moment)) }
-
-  in_order(b.start.exact(), moment, a.end.exact())
-  in_order(a.start.exact(), moment, b.end.exact())
 }

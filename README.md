@@ -2,7 +2,8 @@
 
 Scans a robot arm's joint logs for the moments when a joint crossed a soft limit or its warning
 margin, or the fifth joint entered the flip band around zero. It finds them between samples, by exact
-linear interpolation, and prints those that a saved filter picks.
+linear interpolation, and prints those that a saved filter picks. With `--stays`, it prints
+[how close each joint came, where, and for how long](#checking-a-program-with-stays) instead.
 
     stet build
     tmp/main --arm example/arm.json --filters example/filters.txt example/log.csv
@@ -15,9 +16,9 @@ prints
     example/log.csv,412500,5,flip,upper,enter,3000,park,1,32375,-33125,48125,170500,3000,90000
 
 Name as many of one arm's logs as you like, or `-` for standard input. The exit code is 0 if they
-were all scanned, 1 if a filter couldn't decide an event, and 2 for bad input or options. It's 101 if
-the output couldn't be written, or 141 if its pipe was closed. A run that stops early has printed
-only the events up to that point.
+were all scanned, 1 if a filter couldn't decide an event or a stay, and 2 for bad input or options.
+It's 101 if the output couldn't be written, or 141 if its pipe was closed. A run that stops early has
+printed only the events, or the finished stays, up to that point.
 
 ## The files
 Angles are whole thousandths of a degree, and times are whole microseconds. [example/](example) has
@@ -34,7 +35,7 @@ one of each file.
   `contains`, `starts_with` and `like` ignore ASCII case. The filter `true` picks every event.
   The file is refused before any log is read if `=`, `!=`, `in` or `not in` compares `kind`, `side` or
   `direction` with a text that it never has, or `joint` with a number other than 1 to 6. Case matters,
-  so that includes `kind = "Limit"`.
+  so that includes `kind = "Limit"`. With `--stays`, `open` is checked too.
 
 ## Events
 Filters can test these fields.
@@ -55,9 +56,56 @@ printed no events:
 
 - **An event is a crossing.** A joint that's already past a limit or a warning, or inside the flip
   band, when a log begins has no `enter` event for it. If it stays there for the whole log, it isn't
-  reported at all.
+  reported at all. `--stays` does report it.
 - **Each log is scanned by itself.** A crossing between one log's last sample and the next one's first
   isn't found. If a run is split over several logs, join them into one first.
+
+## Checking a program with stays
+Log a run of the program, and write filters for what would be too close, as in
+[example/close_calls.txt](example/close_calls.txt):
+
+    kind = "limit"
+    kind = "warning" and margin < 2000
+    kind = "flip" and (margin < 1000 or duration > 100000)
+
+Then
+
+    tmp/main --stays --merge 50000 --arm example/arm.json --filters example/close_calls.txt example/log.csv
+
+prints
+
+    log,time,joint,kind,side,margin,program,line,start,end,duration,visits,open,j1,j2,j3,j4,j5,j6
+    example/log.csv,200000,4,limit,upper,-3000,weld_door,12,166666+2/3,300000,133334,1,none,26000,-31000,46000,188000,8000,90000
+    example/log.csv,200000,4,warning,upper,-3000,weld_door,12,55555+5/9,376923+1/13,321368,1,none,26000,-31000,46000,188000,8000,90000
+    example/log.csv,450000,5,flip,upper,0,park,1,412500,487500,75000,1,none,33500,-33500,48500,166000,0,90000
+
+So joint 4 went 3 degrees past its upper limit at line 12 of `weld_door`, and was on or past it for
+133 ms. The wrist went right through zero at line 1 of `park`. A program passes if the exit code is 0
+**and** only the header is printed.
+
+Each limit and each warning has a *zone*: on it or past it. So a joint that's past its limit is in the
+warning's zone too. The flip band is one zone, edges included. A *visit* is an unbroken stretch of
+one log in a zone, even a touch, and each visit is a *stay*. With `--merge N`, visits to a zone that
+are at most N microseconds apart are one stay, which tames encoder noise. N is from 0 to 3600000000.
+
+Filters pick whole stays, after merging, and can test these fields. A stay has no `direction`.
+
+| Field | Value |
+|-|-|
+| `margin` | The least room during the stay: the distance to that side's soft limit, negative past it, or for a flip, joint 5's distance from zero |
+| `time` | The earliest moment with that room. `program`, `line` and the row's six angles are for that moment |
+| `joint`, `kind`, `side` | As for an event. A flip's side is `"lower"` if joint 5 is below zero at `start`, and otherwise `"upper"` |
+| `start`, `end` | The exact first and last moments, which are printed and compared as `time` is |
+| `duration` | `end` minus `start`, rounded up to a whole microsecond |
+| `visits` | How many visits were merged |
+| `open` | `"start"`, `"end"`, `"both"` or `"none"`: whether the stay includes the log's first sample, its last, both or neither. An open stay may have been longer, or closer, than the log shows |
+
+A log's rows are in order of `end`, then of joint, then limit, warning and flip, then lower and upper.
+Each is printed as soon as no later sample could change it, so memory doesn't grow with the log.
+
+**A stay has just one `program`,** that of its worst moment. If a stay runs on from `weld_door` into
+`park` and is closest there, `program = "weld_door"` doesn't pick it. A large `--merge` makes that
+likelier, so to sign off one program, leave `program` out of the filters.
 
 ## What's proved, and what's tested
 The proofs start from what the libraries read from the three files, and end at the cells of a row.
@@ -73,27 +121,40 @@ Proved of the events, for any arm and any samples:
 - Each event has the right margin, program and line. The events between two samples are in order of
   time, and then of joint.
 
+Proved of the stays, for any arm, any samples and any `--merge`, once a log has been read to its end:
+- Every moment that a joint spends in a zone lies in exactly one stay for that zone. Two stays in one
+  zone are more than `--merge` apart.
+- No moment of a stay has less room than its `margin`, even after merging. The joint really had that
+  room at its `time`, and at no earlier moment of the stay.
+- The stays are in the order above. Each is given at the first sample that's later than its end by
+  `--merge` or more, or at the log's end if there's none.
+- Without merging, a zone gets a new stay between two samples just when the joint reaches that
+  threshold from the safe side, and the stay starts exactly on the threshold. Matching those starts
+  with a whole log's `enter` events, one for one, is only tested.
+
 Proved of the filters:
-- Looking up a field in the table above gives the event's own value, and no other field is found.
-  Handing that value to the filter is only tested.
+- Looking up a field in the tables above gives the event's or the stay's own value, and no other field
+  is found. Handing that value to the filter is only tested.
 - A time with a fraction is given as digits that are below, equal to or above any number of up to
   30 places just as the exact time is. Reading and comparing those digits is only tested.
-- A filter that tests `joint`, `kind`, `side` or `direction` for equality with a value of the right
-  kind that it never has is never run. That check objects to no other filter, and to no value that an
-  event can have. Its message, and that it gives the first such value, are only tested.
-- The filters pick an event when all of them can decide and at least one matches.
+- A filter that tests `joint`, `kind`, `side`, `direction` or a stay's `open` for equality with a value
+  of the right kind that it never has is never run. That check objects to no other filter, and to no
+  value that an event or a stay can have. Its message, and that it gives the first such value, are only
+  tested.
+- The filters pick an event or a stay when all of them can decide and at least one matches.
 - If one can't decide, no more is read or printed, and the exit code is 1. The message gives a reason
-  from a test that leaves the filter undecided. If that test uses a field which the event lacks, it
-  names such a field, and it never gives that reason for a field that the event has. A test that looks
+  from a test that leaves the filter undecided. If that test uses a field which the event or stay lacks,
+  it names such a field, and it never gives that reason for a field that's there. A test that looks
   inside a field, such as `joint.max = speed`, is blamed on that field alone.
 
 Proved of the command:
 - A line of a log that's accepted is never carried over into the next one's row, and a sample's row is
   just its own line. That only the header and blank lines give no sample is only tested.
 - Each sample that's read is scanned, in one pass over its log, and the filters are asked about each
-  event. An event is printed if they pick it, just once, and only then.
-- A row has the event's own joint, kind, side, direction, margin and line. A blank program or line
-  stays blank.
+  event or stay. It's printed if they pick it, just once, and only then. A refused log's unfinished
+  stays aren't printed.
+- A row has its own joint, kind, side, margin and line, and an event's direction or a stay's `visits`
+  and `open`. A blank program or line stays blank.
 - If a file can't be opened or its reader refuses it, the exit code is 2. Apart from `--help`, it's
   only 0 if every log that was named has been read without a failure.
 
@@ -104,11 +165,16 @@ Only tested:
 - What the `filters` library's tests, `and`, `or` and `not` mean, and that a reason is always found for
   a filter that can't decide. Nested filters are compared with a model, and comparisons of times
   with big integers.
-- The six angles of an event, which are worked out in floats.
-- Writing a row's time, program and log name, quoting its cells, and printing rows and messages in
-  order.
-- The events are also compared with a slow model, and a log of 300,000 samples with Python's exact
-  fractions.
+- The six angles of a row, which are worked out in floats.
+- That a merged stay has no gap longer than `--merge`, and that a stay ends when its last visit does.
+  Working out a stay's `side`, `visits`, `open`, `program` and `line`.
+- Which values of `--merge` are refused.
+- Writing a row's times, duration, program and log name, quoting its cells, and printing rows and
+  messages in order.
+- The events and the stays are also compared with slow models, and logs of 300,000 and 100,000 samples
+  with Python's exact fractions.
+
+Measured by hand: that memory doesn't grow with a log's length.
 
 Checked as it runs: that each sample is later than the one before. The log's reader refuses one that
 isn't, and the scanner checks again.

@@ -140,6 +140,10 @@ pub spec fn is_never(mode: Mode, name: Str, value: Value) -> Bool {
 pub fn field(record: Record, name: filters.Name) -> Value? {
   claim (result is not none) == is_field(record.mode(), name)
   claim if result is some(value) { not is_never(record.mode(), name.text, value) }
+  claim match record {
+    :event(event) => identical(result, event_field(event, name))
+    :stay(stay) => identical(result, stay_field(stay, name))
+  }
 
   match record {
     :event(event) => event_field(event, name)

@@ -33,6 +33,12 @@ pub data Stay {
 
 pub fn Stay.duration(self) -> i128 { @span.start.until(@span.end) }
 
+// Rows are in order of their exact ends, and then of their zones.
+fn Stay.comes_before(self, other: Stay) -> Bool {
+  @span.end.is_before(other.span.end)
+    or (not other.span.end.is_before(@span.end) and @zone.rank() < other.zone.rank())
+}
+
 // Makes a stay of one visit between two samples. A log's first sample is given as both.
 fn Stay.new(zone: Zone, visit: Span, from: Sample, to: Sample) -> Stay {
   is_first = from.time == to.time
@@ -63,8 +69,7 @@ fn Stay.extend(edit self, visit: Span, from: Sample, to: Sample) {
   }
 }
 
-// Whether no sample after the one at `now` could change a stay that ends at `end`. That depends
-// only on its end, so stays become final in the order of their rows.
+// Whether a stay that ends at `end` is over by the sample at `now`, with no time left to merge.
 fn is_final(end: Instant, now: Int, merge: Merge) -> Bool {
   claim result
     == (end.is_apart(Instant.at(now), 0) and end.scaled() <= (now - merge) * end.denominator)
@@ -143,6 +148,7 @@ type Watch {
   zone: Zone,
   merge: Merge,
   pending: Stay?,
+  has_changed: Bool,  // whether the program has changed since the pending stay began
   steps: ProofOnly<List<Step>>,
   finished: ProofOnly<List<Span>>,  // of the stays that `advance` has returned
 }
@@ -184,13 +190,15 @@ fn Watch.new(zone: Zone, merge: Merge, first: Sample) -> Watch {
     zone,
     merge,
     pending: visit.map(span => Stay.new(zone, span, first, first)),
+    has_changed: false,
     steps: proof_only([Step { from: first, to: first }]),
     finished: proof_only([]),
   }
 }
 
 // Follows the joint from one sample to the next, and returns the stays that become final.
-fn Watch.advance(edit self, from: Sample, to: Sample) -> List<Stay> {
+// `is_change` says whether the program changes at `to`.
+fn Watch.advance(edit self, from: Sample, to: Sample, is_change: Bool) -> List<Stay> {
   proved require from == @steps[@steps.size - 1].to and from.time < to.time
   claim @zone == old @zone and @merge == old @merge and @steps == old @steps + [Step { from, to }]
   claim @finished == old @finished + result.map(stay => stay.span)
@@ -218,7 +226,10 @@ fn Watch.advance(edit self, from: Sample, to: Sample) -> List<Stay> {
 
   var finished = List<Stay>()
   if visit_in(@zone, from, to) is some(visit) {
-    if edit @pending is some(stay) and stay.span.end.until(visit.start) <= @merge {
+    is_in_new_run = is_change and visit.start.whole == to.time
+    if edit @pending is some(stay)
+        and not is_in_new_run
+        and stay.span.end.until(visit.start) <= @merge {
       spec shorter = stay.span
       stay.extend(visit, from, to)
       proof covered_by_longer(@zone, @finished, shorter, visit, stay.span, @steps, step)
@@ -234,12 +245,17 @@ fn Watch.advance(edit self, from: Sample, to: Sample) -> List<Stay> {
       }
 
       @pending = Stay.new(@zone, visit, from, to)
+      @has_changed = false
     }
   }
 
-  if @pending is some(stay) and is_final(stay.span.end, to.time, @merge) {
-    finished.push(stay)
-    @pending = none
+  if @pending is some(stay) {
+    // A change never cuts a visit in two, but the stay is final as soon as the joint is out.
+    if is_change and stay.span.start.whole < to.time { @has_changed = true }
+    if is_final(stay.span.end, to.time, if @has_changed { 0 } else { @merge }) {
+      finished.push(stay)
+      @pending = none
+    }
   }
 
   @steps = proof_only(steps)
@@ -256,6 +272,11 @@ fn visit_in(zone: Zone, from: Sample, to: Sample) -> Span? {
   zone.visit(from.point(zone.joint), to.point(zone.joint))
 }
 
+// Whether this zone's next row might yet come before that stay's.
+fn Watch.holds_up(self, stay: Stay) -> Bool {
+  @pending is some(pending) and pending.comes_before(stay)
+}
+
 // Returns the stay that's left when the log ends with the sample `last`.
 fn Watch.finish(self, last: Sample) -> Stay? {
   stay = try @pending
@@ -270,6 +291,9 @@ pub type Tracker {
   pub readonly steps: ProofOnly<List<Step>>,     // the whole log so far
   pub readonly reported: ProofOnly<List<Stay>>,  // all that `advance` has returned
   watches: List<Watch>,
+  // Final stays that wait for their turn. Only one that went on across a change of program has to,
+  // and it's given by the next change, so there's at most one for each zone.
+  held: List<Stay>,
 }
   claim @steps.size > 0 and @steps[@steps.size - 1].to == @last
   claim every watch in @watches { watch.merge == @merge and watch.steps == @steps }
@@ -307,12 +331,11 @@ pub spec fn is_in_order(stays: [Stay]) -> Bool {
   }
 }
 
-// Whether stays are in order of their zones, and each zone's are in order of their ends.
-spec fn is_by_zone(stays: [Stay]) -> Bool {
+// Whether no two stays are tied in the order of rows.
+spec fn has_no_ties(stays: [Stay]) -> Bool {
   every later in 0..stays.size {
     every at in 0..later {
-      (a, b) = (stays[at], stays[later])
-      a.zone.rank() < b.zone.rank() or (a.zone == b.zone and a.span.end.is_before(b.span.end))
+      stays[at].comes_before(stays[later]) or stays[later].comes_before(stays[at])
     }
   }
 }
@@ -328,10 +351,12 @@ pub fn Tracker.new(arm: Arm, merge: Merge, first: Sample) -> Tracker {
     steps: proof_only([Step { from: first, to: first }]),
     reported: proof_only([]),
     watches: zones.of_arm(arm).map(zone => Watch.new(zone, merge, first)),
+    held: [],
   }
 }
 
-// Moves on to the next sample, and returns the stays that no later one could change, in order.
+// Moves on to the next sample, and returns the stays that no later one could change or put a row
+// ahead of, in order.
 pub fn Tracker.advance(edit self, next: Sample) -> List<Stay> {
   require @last.time < next.time
   claim @arm == old @arm and @merge == old @merge and @last == next
@@ -344,7 +369,8 @@ pub fn Tracker.advance(edit self, next: Sample) -> List<Stay> {
       and not is_final(stay.span.end, (old @last).time, @merge)
   }
 
-  var finished = List<Stay>()
+  is_change = next.program != @last.program
+  var finished = replace(edit @held, [])
   for at, edit watch in @watches {
     invariant every done in 0..at {
       (was, now) = ((old @watches)[done], @watches[done])
@@ -369,10 +395,14 @@ pub fn Tracker.advance(edit self, next: Sample) -> List<Stay> {
       }
     }
 
-    finished.append(watch.advance(@last, next))
+    finished.append(watch.advance(@last, next, is_change))
   }
 
-  sort_by_end(edit finished)
+  sort_rows(edit finished)
+  if finished.find_where(stay => @watches.any(watch => watch.holds_up(stay))) is some(first_held) {
+    @held = finished.split_off(first_held)
+  }
+
   proof still_in_order(@reported, finished, @last.time, @merge)
   @steps = proof_only(@steps + [Step { from: @last, to: next }])
   @reported = proof_only(@reported + finished)
@@ -406,7 +436,7 @@ pub fn Tracker.finish(self) -> List<Stay> {
 
   claim every stay in @reported + result { hides_nothing(stay.zone, stay.span, @steps) }
 
-  var left = List<Stay>()
+  var left = copy @held
   for at, watch in @watches {
     invariant every done in @watches[..at] {
       every span in spans_of(done.pending) { has_stay(left, done.zone, span) }
@@ -421,12 +451,12 @@ pub fn Tracker.finish(self) -> List<Stay> {
       every rest in at..@watches.size { stay.zone.rank() < @watches[rest].zone.rank() }
     }
 
-    invariant is_by_zone(left)
+    invariant has_no_ties(left)
 
     if watch.finish(@last) is some(stay) { left.push(stay) }
   }
 
-  sort_by_end(edit left)
+  sort_rows(edit left)
   proof still_in_order(@reported, left, @last.time, @merge)
 
   // The stays are just the watches' spans, so what's known of those carries over.
@@ -459,9 +489,8 @@ pub fn Tracker.finish(self) -> List<Stay> {
   left
 }
 
-// The sort is stable, so stays that end together keep the order of their zones.
-fn sort_by_end(edit stays: List<Stay>) {
-  proved require is_by_zone(stays)
+fn sort_rows(edit stays: List<Stay>) {
+  proved require has_no_ties(stays)
   claim is_permutation(stays, old stays) and is_in_order(stays)
 
   // The sort needs `is_before` to be a true ordering.
@@ -475,5 +504,5 @@ fn sort_by_end(edit stays: List<Stay>) {
     }
   }
 
-  stays.sort_with((a, b) => a.span.end.is_before(b.span.end))
+  stays.sort_with((a, b) => a.comes_before(b))
 }

@@ -26,13 +26,14 @@ fn track(samples: [Sample], merge: Merge) -> List<(Int, Stay)> {
 
 // Describes the stays in joint 1's upper warning, given its angle at each time.
 fn warnings(path: [(Int, Angle)], merge: Merge = 0) -> List<Text> {
-  samples = path.map(((time, angle)) => Sample {
-    time,
-    angles: [angle, 0, 0, 0, 2, 0],
-    program: none,
-    line: none,
-  })
+  warnings_in(path.map(((time, angle)) => sample(time, angle, none)), merge)
+}
 
+fn sample(time: Int, j1: Angle, program: Text?, j2: Angle = 0) -> Sample {
+  Sample { time, angles: [j1, j2, 0, 0, 2, 0], program, line: none }
+}
+
+fn warnings_in(samples: [Sample], merge: Merge) -> List<Text> {
   track(samples, merge).filter(found => found.1.zone.kind is :warning).map(((index, stay)) => {
     Span { start, end, time, margin } = stay.span
     "sample {index}: {start} to {end} ({stay.duration()}), {margin} at {time}, {stay.visits} {stay.open.word}"
@@ -55,6 +56,60 @@ test "a stay is final as soon as a sample shows that no visit can join it" {
     == ["sample 4: 0 to 11 (11), 1 at 0, 2 both"]
 }
 
+test "a change of program ends a stay at once, and a visit that starts then is the new program's" {
+  samples = [
+    sample(0, 4, "weld"),
+    sample(10, 2, "weld"),
+    sample(20, 3, "park"),
+    sample(30, 2, "park"),
+    sample(40, 4, "park"),
+  ]
+
+  expect warnings_in(samples, 100)
+    == ["sample 2: 0 to 5 (5), 0 at 0, 1 start", "sample 5: 20 to 40 (20), 0 at 40, 2 end"]
+}
+
+test "a visit that goes on across a change stays whole, and no later one joins it" {
+  samples = [
+    sample(0, 3, "weld"),
+    sample(10, 2, "weld"),
+    sample(20, 4, "park"),
+    sample(30, 2, "park"),
+    sample(40, 4, "park"),
+  ]
+
+  // When merging, the first row waits a sample for the touch of the limit at 20, which could grow.
+  last = "sample 5: 35 to 40 (5), 0 at 40, 1 end"
+  expect warnings_in(samples, 100) == ["sample 4: 0 to 25 (25), 0 at 20, 2 start", last]
+  expect warnings_in(samples, 0)
+    == ["sample 1: 0 to 0 (0), 1 at 0, 1 start", "sample 3: 15 to 25 (10), 0 at 20, 1 none", last]
+}
+
+test "a stay whose last moment is the change is ended by it" {
+  samples = [sample(0, 4, "a"), sample(10, 3, "b"), sample(20, 2, "b"), sample(30, 3, "b")]
+  expect warnings_in(samples, 100)
+    == ["sample 2: 0 to 10 (10), 0 at 0, 1 start", "sample 4: 30 to 30 (0), 1 at 30, 1 end"]
+}
+
+// Joint 1's stay is final at sample 4, while joint 2's, which ended sooner, could still grow.
+test "a stay that went on across a change waits for the rows ahead of it" {
+  start: List<Sample> = [
+    sample(0, 3, "weld"),
+    sample(10, 3, "park"),
+    sample(20, 3, "park", j2: 3),
+    sample(30, 3, "park"),
+    sample(40, 0, "park"),
+  ]
+
+  (across, touch) = ("0 to 30 (30), 1 at 0, 1 start", "20 to 20 (0), 1 at 20, 1 none")
+  for rest in [[], [sample(120, 0, "park")].list(), [sample(50, 0, "weld")].list()] {
+    expect warnings_in(start + rest, 100) == ["sample 5: {touch}", "sample 5: {across}"]
+  }
+
+  expect warnings_in(start + [sample(50, 0, "park", j2: 3)], 100)
+    == ["sample 5: {across}", "sample 6: 20 to 50 (30), 1 at 20, 2 end"]
+}
+
 test "the earliest and latest times overflow nothing" {
   (first, last) = (Int.min_value(), Int.max_value())
   expect warnings([(first, 3), (last, 4)], each(0, 3_600_000_000))
@@ -67,19 +122,19 @@ test "the earliest and latest times overflow nothing" {
 type SmallAngle = Int where -5 <= it <= 5
 type Gap = Int where 1 <= it <= 3
 type SmallMerge = Int where 0 <= it <= 5
-data Move { gap: Gap, angles: [SmallAngle; 6] }
+type Choice = Int where 0 <= it <= 7
+data Move { gap: Gap, angles: [SmallAngle; 6], program: Choice }
 
-fn samples_of(first: Move, rest: [Move]) -> List<Sample> {
-  var samples = List<Sample>(), time = -3
+// The other choices keep the program, so that runs are long enough for visits to merge.
+const programs: List<Text?> = [none, "weld", "Weld"]
+
+fn samples_of(first: Move, rest: [Move], may_change: Bool = true) -> List<Sample> {
+  var samples = List<Sample>(), time = -3, program: Text? = "park"
   for index, step in [first].list() + rest.first_items(6) {
     time += step.gap
     [j1, j2, j3, j4, j5, j6] = step.angles
-    samples.push(Sample {
-      time,
-      angles: [j1, j2, j3, j4, j5, j6],
-      program: "p{index}",
-      line: index,
-    })
+    if may_change and step.program < programs.size { program = programs[step.program] }
+    samples.push(Sample { time, angles: [j1, j2, j3, j4, j5, j6], program, line: index })
   }
 
   samples
@@ -94,6 +149,21 @@ fn in_ticks(time: Instant) -> Int {
 
 // A stay in the model. Its times and its margin are multiplied by `ticks_per_step`.
 data Modeled { start: Int, end: Int, time: Int, margin: Int, line: Int, visits: Int, is_low: Bool }
+
+// Whether the program changes after one tick, and at or before another.
+fn changes_between(samples: [Sample], after: Int, until: Int) -> Bool {
+  for at in 1..samples.size {
+    is_change = samples[at].program != samples[at - 1].program
+    if is_change and after < samples[at].time * ticks_per_step <= until { return true }
+  }
+
+  false
+}
+
+// Whether a visit that starts at this tick would be part of the stay.
+fn can_join(samples: [Sample], stay: Modeled, time: Int, merge: Int) -> Bool {
+  time - stay.end <= merge * ticks_per_step and not changes_between(samples, stay.start, time)
+}
 
 // A model, which walks the whole path a tick at a time and solves no equation.
 fn walk_zone(
@@ -113,7 +183,7 @@ fn walk_zone(
       is_in = margin <= width * ticks_per_step
       if is_in {
         if not was_in
-            and not (found.last() is some(last) and time - last.end <= merge * ticks_per_step) {
+            and not (found.last() is some(last) and can_join(samples, last, time, merge)) {
           found.push(Modeled {
             start: time,
             end: time,
@@ -155,18 +225,28 @@ fn walk_zones(samples: [Sample], merge: Int) -> List<(Int, Kind, Modeled)> {
   found.sorted_by(((joint, kind, stay)) => (stay.end, joint, Int(kind), not stay.is_low))
 }
 
+// Counts the rows that are due by the last of these samples: those up to the first that could grow.
+fn count_due(samples: [Sample], merge: Int) -> Int {
+  now = samples[samples.size - 1].time * ticks_per_step
+  rows = walk_zones(samples, merge)
+  rows.find_where(((_, _, stay)) => stay.end == now or can_join(samples, stay, now + 1, merge))
+    else rows.size
+}
+
 test "the stays are those that a slow walk along the path finds" (
   first: Move,
   rest: List<Move>,
   merge: SmallMerge,
 ) {
-  samples = samples_of(first, rest)
+  may_change = each(false, true)
+  samples = samples_of(first, rest, may_change)
   times = samples.map(sample => sample.time * ticks_per_step)
   (found, expected) = (track(samples, merge), walk_zones(samples, merge))
   expect found.size == expected.size
   for at, (joint, kind, modeled) in expected {
     (index, stay) = found[at]
-    expect (Int(stay.zone.joint), stay.zone.kind, stay.program) == (joint, kind, "p{modeled.line}")
+    expect (Int(stay.zone.joint), stay.zone.kind) == (joint, kind)
+    expect stay.program == samples[modeled.line].program
     expect modeled == Modeled {
       start: in_ticks(stay.span.start),
       end: in_ticks(stay.span.end),
@@ -181,9 +261,16 @@ test "the stays are those that a slow walk along the path finds" (
     expect (stay.open is :start | :both) == (modeled.start == times.first())
     expect (stay.open is :end | :both) == (modeled.end == times.last())
 
-    // A stay is final at the first sample that's out of the zone, and too late for a visit to join.
-    expect index
-      == times.count(time => time <= modeled.end or time < modeled.end + merge * ticks_per_step)
+    // Under one program, a stay is given at the first sample that's out of the zone, and too late
+    // for a visit to join.
+    if not may_change {
+      expect index
+        == times.count(time => time <= modeled.end or time < modeled.end + merge * ticks_per_step)
+    }
+  }
+
+  for index in 0..samples.size {
+    expect found.count(given => given.0 <= index) == count_due(samples[..index + 1], merge)
   }
 }
 

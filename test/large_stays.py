@@ -1,6 +1,7 @@
 #!/usr/bin/env python3
 # Runs a long log through the built program, and compares every stay with what Python's own
 # fractions give. The times count from 1970, and the last joint swings across its whole range.
+import bisect
 import csv
 import json
 import math
@@ -20,7 +21,9 @@ rng = random.Random(1)
 samples = []
 time, angles = 1_800_000_000_000_000, [0] * 5 + [HUGE]
 for index in range(SAMPLES):
-    samples.append((time, angles, f"weld_{index // 1000}", index % 1000))
+    # Runs of 1,000 samples take turns with stretches where the program changes every few.
+    program = f"weld_{index // 1000}" if index // 1000 % 2 else ["", "park", "Park"][index // 7 % 3]
+    samples.append((time, angles, program, index % 1000))
     time += rng.choice([1, 1000, 4000, 4000, 10**9, 10**12])
     angles = [max(-19_000, min(13_000, a + 1000 * rng.randint(-4, 4))) for a in angles[:5]] + [
         rng.randint(-HUGE, HUGE) if index % 20 == 19 else angles[5]
@@ -65,10 +68,19 @@ def visits_to(joint, width, cuts, room):
     return [visit for visit in visits if visit]
 
 
+changes = [now[0] for before, now in zip(samples, samples[1:]) if now[2] != before[2]]
+
+
+# Numbers the run of a program in which a visit starts.
+def run_of(visit):
+    return bisect.bisect_right(changes, visit[0][0])
+
+
 def merged(visits, merge):
     stays = []
     for visit in visits:
-        if not stays or visit[0][0] - stays[-1][-1][-1][0] > merge:
+        last = stays[-1][-1] if stays else None
+        if not last or visit[0][0] - last[-1][0] > merge or run_of(visit) != run_of(last):
             stays.append([])
         stays[-1].append(visit)
     return stays

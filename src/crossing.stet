@@ -119,7 +119,7 @@ pub fn meeting_time(start: Point, end: Point, angle: Angle) -> Instant {
   claim line_meets(start, end, angle, result)
   claim start.time <= result.whole and (result.whole < end.time or result.is_at(end.time))
   claim result.is_at(start.time) == (angle == start.angle)
-  claim if result.is_at(end.time) { angle == end.angle }
+  claim result.is_at(end.time) == (angle == end.angle and angle != start.angle)
 
   if angle == start.angle { return Instant.at(start.time) }
   Instant.between(

@@ -138,9 +138,49 @@ spec fn hides_nothing(zone: Zone, span: Span, steps: [Step]) -> Bool {
   }
 }
 
-// Whether there's a gap of more than `merge` between two spans.
-spec fn are_apart(a: Span, b: Span, merge: Merge) -> Bool {
-  a.end.is_apart(b.start, merge) or b.end.is_apart(a.start, merge)
+// The time of the latest sample.
+spec fn latest(steps: [Step]) -> Int { steps.last()?.to.time else 0 }
+
+// Whether the program changes later than `after`, and no later than `until`.
+spec fn has_change(steps: [Step], after: Int, until: Int) -> Bool {
+  opaque
+  any step in steps {
+    step.from.program != step.to.program and after < step.to.time <= until
+  }
+}
+
+// Whether no visit of the span starts at or after a change of program that came during it. From
+// such a change on, each of its samples finds the joint in the zone, and not just arriving.
+spec fn starts_in_one_run(zone: Zone, span: Span, steps: [Step]) -> Bool {
+  opaque
+  every step in steps {
+    (from, to) = (step.from.angles[zone.joint - 1], step.to.angles[zone.joint - 1])
+    if step.to.time <= span.end.whole and has_change(steps, span.start.whole, step.to.time) {
+      zone.has(to) and not zone.is_just_reached(from, to)
+    }
+  }
+}
+
+// Whether `later` starts too late to join `span`: by more than `merge`, or in another run.
+spec fn is_too_late(span: Span, later: Instant, steps: [Step], merge: Merge) -> Bool {
+  span.end.is_apart(later, merge)
+    or (span.end.is_apart(later, 0) and has_change(steps, span.start.whole, later.whole))
+}
+
+spec fn are_apart(a: Span, b: Span, steps: [Step], merge: Merge) -> Bool {
+  is_too_late(a, b.start, steps, merge) or is_too_late(b, a.start, steps, merge)
+}
+
+// Whether no later sample could change a stay, so that it may be given.
+spec fn is_settled(span: Span, steps: [Step], merge: Merge) -> Bool {
+  is_final(span.end, latest(steps), merge)
+    or (span.end.whole < latest(steps) and has_change(steps, span.start.whole, latest(steps)))
+}
+
+// Whether a stay has to have been given. That's as soon as it's settled, unless it went on across a
+// change of program.
+spec fn is_due(span: Span, steps: [Step], merge: Merge) -> Bool {
+  is_final(span.end, latest(steps), merge) or has_change(steps, span.end.whole, latest(steps))
 }
 
 // One zone, and its stay that isn't final yet.
@@ -152,18 +192,27 @@ type Watch {
   steps: ProofOnly<List<Step>>,
   finished: ProofOnly<List<Span>>,  // of the stays that `advance` has returned
 }
-  claim @steps.size > 0
+  claim @steps.size > 0 and every step in @steps { step.to.time <= latest(@steps) }
   claim covers_all(@zone, @finished + spans_of(@pending), @steps)
   claim every span in @finished {
-    is_real(@zone, span, @steps) and is_final(span.end, @steps[@steps.size - 1].to.time, @merge)
+    is_real(@zone, span, @steps) and is_settled(span, @steps, @merge)
   }
   claim every a in @finished {
-    every b in @finished { a == b or are_apart(a, b, @merge) }
+    every b in @finished { a == b or are_apart(a, b, @steps, @merge) }
   }
+  claim every span in @finished { starts_in_one_run(@zone, span, @steps) }
   claim is_pending(@zone, @merge, @pending, @steps[@steps.size - 1].to)
   claim if @pending is some(stay) {
     is_real(@zone, stay.span, @steps)
-      and every span in @finished { span.end.is_apart(stay.span.start, @merge) }
+      and starts_in_one_run(@zone, stay.span, @steps)
+      and @has_changed == has_change(@steps, stay.span.start.whole, latest(@steps))
+      and (not @has_changed or stay.span.end.is_at(latest(@steps)))
+      and not is_due(stay.span, @steps, @merge)
+  }
+  claim if @pending is some(stay) {
+    every span in @finished {
+      is_too_late(span, stay.span.start, @steps, @merge) and span.end.is_before(stay.span.end)
+    }
   }
 
 spec fn spans_of(pending: Stay?) -> [Span] {
@@ -177,8 +226,14 @@ spec fn is_pending(zone: Zone, merge: Merge, pending: Stay?, last: Sample) -> Bo
   is_inside = zone.has(last.angles[zone.joint - 1])
   stay = pending else return not is_inside
   stay.zone == zone
+    and stay.span.start.whole <= stay.span.end.whole
     and not is_final(stay.span.end, last.time, merge)
     and if is_inside { stay.span.end.is_at(last.time) } else { stay.span.end.whole < last.time }
+}
+
+// Whether a stay of this zone that isn't final at `now` could end at `end`.
+spec fn may_end_at(pending: Stay?, now: Int, end: Instant) -> Bool {
+  now <= end.whole or (pending is some(stay) and stay.span.end == end)
 }
 
 fn Watch.new(zone: Zone, merge: Merge, first: Sample) -> Watch {
@@ -200,11 +255,18 @@ fn Watch.new(zone: Zone, merge: Merge, first: Sample) -> Watch {
 // `is_change` says whether the program changes at `to`.
 fn Watch.advance(edit self, from: Sample, to: Sample, is_change: Bool) -> List<Stay> {
   proved require from == @steps[@steps.size - 1].to and from.time < to.time
+  proved require is_change == (from.program != to.program)
   claim @zone == old @zone and @merge == old @merge and @steps == old @steps + [Step { from, to }]
   claim @finished == old @finished + result.map(stay => stay.span)
   claim every stay in result {
-    stay.zone == @zone and not is_final(stay.span.end, from.time, @merge)
+    stay.zone == @zone
+      and not is_due(stay.span, old @steps, @merge)
+      and every span in old @finished { span.end.is_before(stay.span.end) }
   }
+
+  // No stay ends any sooner than was known.
+  claim every stay in result { may_end_at(old @pending, from.time, stay.span.end) }
+  claim if @pending is some(stay) { may_end_at(old @pending, from.time, stay.span.end) }
 
   // Without merging, a stay begins just where the joint enters the zone. No other's start moves.
   claim @spans().size >= (old self).spans().size
@@ -224,6 +286,16 @@ fn Watch.advance(edit self, from: Sample, to: Sample, is_change: Bool) -> List<S
   spec step = Step { from, to }
   spec (before, steps) = (@finished + spans_of(@pending), @steps + [step])
 
+  proof one_more_step(@steps, step)
+  prove every span in @finished {
+    span.end.whole < from.time
+      and is_settled(span, steps, @merge)
+      and is_real(@zone, span, steps)
+      and starts_in_one_run(@zone, span, steps)
+  } by {
+    stays_settled(@zone, span, @steps, step, @merge)
+  }
+
   var finished = List<Stay>()
   if visit_in(@zone, from, to) is some(visit) {
     is_in_new_run = is_change and visit.start.whole == to.time
@@ -235,12 +307,12 @@ fn Watch.advance(edit self, from: Sample, to: Sample, is_change: Bool) -> List<S
       proof covered_by_longer(@zone, @finished, shorter, visit, stay.span, @steps, step)
     } else {
       proof covered_by_new(@zone, before, visit, @steps, step)
-      prove every span in @finished { span.end.is_apart(visit.start, @merge) } by {
-        final_is_apart(span.end, from.time, visit.start, @merge)
+      prove every span in @finished { is_too_late(span, visit.start, steps, @merge) } by {
+        settled_is_apart(span, @steps, step, visit.start, @merge)
       }
 
       if @pending.take() is some(stay) {
-        proof apart_is_final(@zone, stay.span.end, visit, steps, to.time, @merge)
+        proof apart_is_settled(@zone, stay.span, visit, steps, @merge)
         finished.push(stay)
       }
 
@@ -268,13 +340,14 @@ fn visit_in(zone: Zone, from: Sample, to: Sample) -> Span? {
   proved require from.time < to.time or from == to
   claim covers_all(zone, if result is some(span) { [span] } else { [] }, [Step { from, to }])
   claim if result is some(span) { is_real(zone, span, [Step { from, to }]) }
+  claim if result is some(span) { span.start.whole <= span.end.whole }
 
   zone.visit(from.point(zone.joint), to.point(zone.joint))
 }
 
 // Whether this zone's next row might yet come before that stay's.
 fn Watch.holds_up(self, stay: Stay) -> Bool {
-  @pending is some(pending) and pending.comes_before(stay)
+  @pending is some(pending) and not stay.comes_before(pending)
 }
 
 // Returns the stay that's left when the log ends with the sample `last`.
@@ -307,14 +380,21 @@ pub type Tracker {
   claim every later in 0..@watches.size {
     every at in 0..later { @watches[at].zone.rank() < @watches[later].zone.rank() }
   }
-  // What's been reported is just what the watches have finished.
+  // What's been reported or held is just what the watches have finished.
   claim every watch in @watches {
-    every span in watch.finished { has_stay(@reported, watch.zone, span) }
+    every span in watch.finished { has_stay(@reported + @held, watch.zone, span) }
   }
-  claim every stay in @reported {
+  claim every stay in @reported + @held {
     any watch in @watches { watch.zone == stay.zone and watch.finished.has(stay.span) }
   }
-  claim is_in_order(@reported)
+  claim is_in_order(@reported) and is_in_order(@held)
+  // No row that's still to come belongs ahead of one that's been reported.
+  claim every stay in @reported {
+    stay.span.end.whole < @last.time
+      and (every later in @held { stay.comes_before(later) })
+      and every watch in @watches { not watch.holds_up(stay) }
+  }
+  claim every stay in @held { not is_due(stay.span, @steps, @merge) }
 
 spec fn has_stay(stays: [Stay], zone: Zone, span: Span) -> Bool {
   any stay in stays { stay.zone == zone and stay.span == span }
@@ -363,10 +443,9 @@ pub fn Tracker.advance(edit self, next: Sample) -> List<Stay> {
   claim @steps == old @steps + [Step { from: old @last, to: next }]
   claim identical(@reported, old @reported + result)
 
-  // No stay is given before it's final, or later than that.
+  // No stay is given before it's settled, or after it was due.
   claim every stay in result {
-    is_final(stay.span.end, next.time, @merge)
-      and not is_final(stay.span.end, (old @last).time, @merge)
+    is_settled(stay.span, @steps, @merge) and not is_due(stay.span, old @steps, @merge)
   }
 
   is_change = next.program != @last.program
@@ -389,21 +468,36 @@ pub fn Tracker.advance(edit self, next: Sample) -> List<Stay> {
       }
     }
 
+    invariant every stay in old @held { has_stay(finished, stay.zone, stay.span) }
     invariant every stay in finished {
-      any done in 0..at {
-        @watches[done].zone == stay.zone and @watches[done].finished.has(stay.span)
-      }
+      any each in @watches { each.zone == stay.zone and each.finished.has(stay.span) }
+    }
+
+    invariant has_no_ties(finished)
+    invariant every stay in finished { not is_due(stay.span, @steps, @merge) }
+    invariant every earlier in @reported {
+      every stay in finished { earlier.comes_before(stay) }
+    }
+
+    invariant every earlier in @reported {
+      every each in @watches { not each.holds_up(earlier) }
     }
 
     finished.append(watch.advance(@last, next, is_change))
   }
 
   sort_rows(edit finished)
-  if finished.find_where(stay => @watches.any(watch => watch.holds_up(stay))) is some(first_held) {
-    @held = finished.split_off(first_held)
+  spec sorted = finished
+  prove every watch in @watches {
+    every span in watch.finished { has_stay(@reported + sorted, watch.zone, span) }
   }
 
-  proof still_in_order(@reported, finished, @last.time, @merge)
+  if finished.find_where(stay => @watches.any(watch => watch.holds_up(stay))) is some(first_held) {
+    @held = finished.split_off(first_held)
+    proof held_are_not_due(@watches, @held, @steps + [Step { from: @last, to: next }], @merge)
+  }
+
+  proof split_keeps_stays(@reported, sorted, finished, @held)
   @steps = proof_only(@steps + [Step { from: @last, to: next }])
   @reported = proof_only(@reported + finished)
   @last = next
@@ -413,7 +507,7 @@ pub fn Tracker.advance(edit self, next: Sample) -> List<Stay> {
 // Returns the stays that are left at the end of the log, in order.
 pub fn Tracker.finish(self) -> List<Stay> {
   claim is_in_order(@reported + result)
-  claim every stay in result { not is_final(stay.span.end, @last.time, @merge) }
+  claim every stay in result { not is_due(stay.span, @steps, @merge) }
 
   // Every moment in a zone lies in one of that zone's stays.
   claim every joint: Joint, kind: Kind, side: Side {
@@ -422,12 +516,16 @@ pub fn Tracker.finish(self) -> List<Stay> {
     }
   }
 
-  // It lies in no other, since a zone's stays are too far apart to merge.
+  // It lies in no other, since a zone's stays are too far apart to merge, or began in different
+  // runs.
   claim every a in @reported + result {
     every b in @reported + result {
-      if a.zone == b.zone and a.span != b.span { are_apart(a.span, b.span, @merge) }
+      if a.zone == b.zone and a.span != b.span { are_apart(a.span, b.span, @steps, @merge) }
     }
   }
+
+  // Two visits with a change of program between them are never merged.
+  claim every stay in @reported + result { starts_in_one_run(stay.zone, stay.span, @steps) }
 
   // The joint really had each stay's margin at its time, and never less, nor as little any earlier.
   claim every stay in @reported + result {
@@ -442,13 +540,18 @@ pub fn Tracker.finish(self) -> List<Stay> {
       every span in spans_of(done.pending) { has_stay(left, done.zone, span) }
     }
 
+    invariant every stay in @held { has_stay(left, stay.zone, stay.span) }
     invariant every stay in left {
-      any done in @watches[..at] { done.zone == stay.zone and done.pending?.span == stay.span }
+      any each in 0..@watches.size {
+        @watches[each].zone == stay.zone
+          and (@watches[each].finished.has(stay.span)
+            or (each < at and @watches[each].pending?.span == stay.span))
+      }
     }
 
-    invariant every stay in left { not is_final(stay.span.end, @last.time, @merge) }
-    invariant every stay in left {
-      every rest in at..@watches.size { stay.zone.rank() < @watches[rest].zone.rank() }
+    invariant every stay in left { not is_due(stay.span, @steps, @merge) }
+    invariant every earlier in @reported {
+      every stay in left { earlier.comes_before(stay) }
     }
 
     invariant has_no_ties(left)
@@ -457,7 +560,6 @@ pub fn Tracker.finish(self) -> List<Stay> {
   }
 
   sort_rows(edit left)
-  proof still_in_order(@reported, left, @last.time, @merge)
 
   // The stays are just the watches' spans, so what's known of those carries over.
   spec all = @reported + left

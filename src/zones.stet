@@ -150,6 +150,11 @@ pub spec fn Zone.is_entered(self, from: Angle, to: Angle) -> Bool {
   not @has(from) and if from < @origin { to >= @edge(from) } else { to <= @edge(from) }
 }
 
+// Whether a move from outside the zone only gets to it at its very last moment.
+pub spec fn Zone.is_just_reached(self, from: Angle, to: Angle) -> Bool {
+  not @has(from) and to == @edge(from)
+}
+
 // A zone is entered by just the moves that make an `enter` event, and at that event's angle.
 pub proof fn entries_are_events(
   arm: Arm,
@@ -190,6 +195,10 @@ pub fn Zone.visit(self, from: Point, to: Point) -> Span? {
     from.time <= span.start.whole
       and span.start.is_at(from.time) == @has(from.angle)
       and (if @has(to.angle) { span.end.is_at(to.time) } else { span.end.whole < to.time })
+  }
+
+  claim if result is some(span) and @is_just_reached(from.angle, to.angle) {
+    span.start.is_at(to.time)
   }
 
   (time, margin) = @closest(from, to)

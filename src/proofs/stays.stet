@@ -73,38 +73,73 @@ proof fn covered_by_longer(
   }
 }
 
-// No visit that begins after a stay is final could have joined it.
-proof fn final_is_apart(end: Instant, now: Int, start: Instant, merge: Merge) {
-  require is_final(end, now, merge), now <= start.whole, not start.is_at(now)
-  claim end.is_apart(start, merge)
+proof fn one_more_step(steps: [Step], step: Step) {
+  claim every after: Int, until: Int {
+    has_change(steps + [step], after, until)
+      == (has_change(steps, after, until)
+        or (step.from.program != step.to.program and after < step.to.time <= until))
+  }
 }
 
-// A stay is final once a visit has begun that's too late to join it.
-proof fn apart_is_final(
-  zone: Zone,
-  end: Instant,
-  visit: Span,
-  steps: [Step],
-  now: Int,
-  merge: Merge,
-) {
-  require end.is_apart(visit.start, merge), is_real(zone, visit, steps)
-  require visit.end.is_at(now) or visit.end.whole < now
-  claim is_final(end, now, merge) and end.is_before(visit.end)
+// No visit that begins after a stay is settled could have joined it.
+proof fn settled_is_apart(span: Span, steps: [Step], step: Step, start: Instant, merge: Merge) {
+  require is_settled(span, steps, merge)
+  require latest(steps) <= start.whole, not start.is_at(latest(steps))
+  claim is_too_late(span, start, steps + [step], merge)
+}
+
+// A stay is settled once a visit has begun that's too late to join it.
+proof fn apart_is_settled(zone: Zone, span: Span, visit: Span, steps: [Step], merge: Merge) {
+  require is_too_late(span, visit.start, steps, merge), is_real(zone, visit, steps)
+  require visit.end.is_at(latest(steps)) or visit.end.whole < latest(steps)
+  claim is_settled(span, steps, merge) and span.end.is_before(visit.end)
 
   in_order(visit.start.exact(), visit.time.exact(), visit.end.exact())
-  in_order(visit.start.exact(), visit.end.exact(), Instant.at(now).exact())
+  in_order(visit.start.exact(), visit.end.exact(), Instant.at(latest(steps)).exact())
+  wholes_in_order(visit.start, visit.end)
+  prove span.end.whole < latest(steps)
 }
 
-// Stays that were final by `now` end before any that weren't.
-proof fn still_in_order(earlier: [Stay], later: [Stay], now: Int, merge: Merge) {
-  require is_in_order(earlier), every stay in earlier { is_final(stay.span.end, now, merge) }
-  require is_in_order(later), every stay in later { not is_final(stay.span.end, now, merge) }
-  claim is_in_order(earlier + later)
+proof fn wholes_in_order(a: Instant, b: Instant) {
+  claim if a.exact().is_at_most(b.exact()) { a.whole <= b.whole }
+  claim if a.whole < b.whole { a.is_before(b) }
+}
 
-  prove every a in earlier {
-    every b in later { a.span.end.is_before(b.span.end) }
+// A later sample does nothing to a stay that's settled.
+proof fn stays_settled(zone: Zone, span: Span, steps: [Step], step: Step, merge: Merge) {
+  require is_settled(span, steps, merge), latest(steps) < step.to.time
+  require is_real(zone, span, steps), starts_in_one_run(zone, span, steps)
+  claim span.end.whole < latest(steps) and is_settled(span, steps + [step], merge)
+  claim is_real(zone, span, steps + [step]) and starts_in_one_run(zone, span, steps + [step])
+
+  one_more_step(steps, step)
+}
+
+// Stays fall due in the order of their ends, so none is due that waits behind a pending one.
+proof fn held_are_not_due(watches: [Watch], held: [Stay], steps: [Step], merge: Merge) {
+  require every watch in watches { watch.merge == merge and watch.steps == steps }
+  require is_in_order(held), held.size > 0, any watch in watches { watch.holds_up(held[0]) }
+  claim every stay in held { not is_due(stay.span, steps, merge) }
+
+  if watches.first_where(watch => watch.holds_up(held[0])) is some(watch)
+      and watch.pending is some(pending) {
+    due_in_order(pending.span, held[0].span, steps, merge)
+    prove not is_due(held[0].span, steps, merge)
+    prove every stay in held { not is_due(stay.span, steps, merge) } by {
+      due_in_order(held[0].span, stay.span, steps, merge)
+    }
   }
+}
+
+proof fn due_in_order(span: Span, later: Span, steps: [Step], merge: Merge) {
+  claim if is_due(later, steps, merge) and not later.end.is_before(span.end) {
+    is_due(span, steps, merge)
+  }
+}
+
+proof fn split_keeps_stays(reported: [Stay], all: [Stay], given: [Stay], held: [Stay]) {
+  require identical(given + held, all)
+  claim identical(reported + given + held, reported + all)
 }
 
 proof fn stays_cover(zone: Zone, spans: [Span], stays: [Stay], steps: [Step]) {
@@ -115,7 +150,7 @@ proof fn stays_cover(zone: Zone, spans: [Span], stays: [Stay], steps: [Step]) {
 // What a watch knows of its spans.
 spec fn is_sound(zone: Zone, spans: [Span], steps: [Step], merge: Merge) -> Bool {
   covers_all(zone, spans, steps) and every a in spans {
-    is_real(zone, a, steps) and every b in spans { a == b or are_apart(a, b, merge) }
+    is_real(zone, a, steps) and every b in spans { a == b or are_apart(a, b, steps, merge) }
   }
 }
 
@@ -156,10 +191,10 @@ proof fn moment_is_accounted(
   unfold is_real(zone, span, steps)
   if is_in(zone, step, share)
       and spans.first_where(each => accounts_for(zone, each, step, share)) is some(other) {
-    share_no_moment(span, other, moment, merge)
+    share_no_moment(span, other, moment, steps, merge)
   }
 }
 
-proof fn share_no_moment(a: Span, b: Span, moment: Fraction, merge: Merge) {
-  claim if are_apart(a, b, merge) { not (a.covers(moment) and b.covers(moment)) }
+proof fn share_no_moment(a: Span, b: Span, moment: Fraction, steps: [Step], merge: Merge) {
+  claim if are_apart(a, b, steps, merge) { not (a.covers(moment) and b.covers(moment)) }
 }

@@ -27,7 +27,6 @@ proof fn join_accounts(
   require accounts_for(zone, span, step, share) or accounts_for(zone, visit, step, share)
   claim accounts_for(zone, joined, step, share)
 
-  unfold accounts_for(zone, span, step, share)
   unfold accounts_for(zone, visit, step, share)
   moment = share.time(step.from.point(zone.joint), step.to.point(zone.joint))
   join_is_in_order(span, visit, joined)
@@ -42,8 +41,6 @@ proof fn join_is_in_order(span: Span, visit: Span, joined: Span) {
   claim span.start.exact().is_at_most(visit.start.exact())
   claim span.end.exact().is_at_most(visit.end.exact())
   claim joined.covers(joined.time.exact())
-
-  in_order(span.time.exact(), span.end.exact(), visit.end.exact())
 }
 
 proof fn covered_by_longer(
@@ -111,8 +108,6 @@ proof fn stays_settled(zone: Zone, span: Span, steps: [Step], step: Step, merge:
   require is_real(zone, span, steps), starts_in_one_run(zone, span, steps)
   claim span.end.whole < latest(steps) and is_settled(span, steps + [step], merge)
   claim is_real(zone, span, steps + [step]) and starts_in_one_run(zone, span, steps + [step])
-
-  one_more_step(steps, step)
 }
 
 // Stays fall due in the order of their ends, so none is due that waits behind a pending one.
@@ -124,7 +119,8 @@ proof fn held_are_not_due(watches: [Watch], held: [Stay], steps: [Step], merge: 
   if watches.first_where(watch => watch.holds_up(held[0])) is some(watch)
       and watch.pending is some(pending) {
     due_in_order(pending.span, held[0].span, steps, merge)
-    prove not is_due(held[0].span, steps, merge)
+
+    // The rest end no sooner than the first.
     prove every stay in held { not is_due(stay.span, steps, merge) } by {
       due_in_order(held[0].span, stay.span, steps, merge)
     }

@@ -36,7 +36,7 @@ pub fn Stay.duration(self) -> i128 { @span.start.until(@span.end) }
 // Rows are in order of their exact ends, and then of their zones.
 fn Stay.comes_before(self, other: Stay) -> Bool {
   @span.end.is_before(other.span.end)
-    or (not other.span.end.is_before(@span.end) and @zone.rank() < other.zone.rank())
+    or (not other.span.end.is_before(@span.end) and @zone.comes_before(other.zone))
 }
 
 // Makes a stay of one visit between two samples. A log's first sample is given as both.

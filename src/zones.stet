@@ -98,7 +98,15 @@ pub fn of_arm(arm: Arm) -> List<Zone> {
 }
 
 // A number that rises with the joint, then from limit to warning to flip, and from lower to upper.
-pub fn Zone.rank(self) -> Int { 6 * @joint + 2 * Int(@kind) + Int(@side == :upper) }
+pub spec fn Zone.rank(self) -> Int { 6 * @joint + 2 * Int(@kind) + Int(@side == :upper) }
+
+pub fn Zone.comes_before(self, other: Zone) -> Bool {
+  claim result == (@rank() < other.rank())
+
+  if @joint != other.joint { return @joint < other.joint }
+  if @kind != other.kind { return Int(@kind) < Int(other.kind) }
+  @side != :upper and other.side == :upper
+}
 
 pub spec fn Zone.belongs_to(self, arm: Arm) -> Bool {
   arm.has_kind(@joint, @kind) and self == Zone.of(arm, @joint, @kind, @side else :lower)

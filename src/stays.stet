@@ -462,6 +462,13 @@ pub fn Tracker.advance(edit self, next: Sample) -> List<Stay> {
       every span in (old @watches)[done].finished { @watches[done].finished.has(span) }
     }
 
+    // No stay that a watch finishes is lost.
+    invariant every done in 0..at {
+      every span in @watches[done].finished {
+        (old @watches)[done].finished.has(span) or has_stay(finished, @watches[done].zone, span)
+      }
+    }
+
     invariant every stay in old @held { has_stay(finished, stay.zone, stay.span) }
     invariant every stay in finished {
       any each in @watches { each.zone == stay.zone and each.finished.has(stay.span) }

@@ -88,6 +88,11 @@ warning's zone too. The flip band is one zone, edges included. A *visit* is an u
 one log in a zone, even a touch, and each visit is a *stay*. With `--merge N`, visits to a zone that
 are at most N microseconds apart are one stay, which tames encoder noise. N is from 0 to 3600000000.
 
+Visits never merge across a change of program, whatever N is. The program changes at a sample whose
+`program` isn't exactly that of the sample before, and a blank is a program of its own. A visit belongs
+to the run in which it starts, so one that starts exactly at a change is the new program's. `weld`,
+`park` and `weld` again are three runs, and a change of `line` ends nothing.
+
 Filters pick whole stays, after merging, and can test these fields. A stay has no `direction`.
 
 | Field | Value |
@@ -101,11 +106,24 @@ Filters pick whole stays, after merging, and can test these fields. A stay has n
 | `open` | `"start"`, `"end"`, `"both"` or `"none"`: whether the stay includes the log's first sample, its last, both or neither. An open stay may have been longer, or closer, than the log shows |
 
 A log's rows are in order of `end`, then of joint, then limit, warning and flip, then lower and upper.
-Each is printed as soon as no later sample could change it, so memory doesn't grow with the log.
+Each is printed as soon as no later sample could change it or put a row ahead of it, so memory doesn't
+grow with the log. A stay that a change of program has ended doesn't wait for `--merge` to run out.
 
-**A stay has just one `program`,** that of its worst moment. If a stay runs on from `weld_door` into
-`park` and is closest there, `program = "weld_door"` doesn't pick it. A large `--merge` makes that
-likelier, so to sign off one program, leave `program` out of the filters.
+### Signing off one program
+In a log of many programs, add the program to each filter, as in `program = "weld" and margin < 2000`.
+A separate visit under `park` can't hide one of `weld`'s, however large `--merge` is.
+
+**That isn't enough if a joint is in a zone at the moment when `weld` starts or ends.** A visit is
+never cut in two, so its stay runs on across the change, until the joint leaves the zone. The stay has
+just one `program`, that of its worst moment, and if that's `park`, the filter above misses it. To
+catch those, add a filter without `program` for the time of each change to or from `weld`. For a change
+at 400000, that's
+
+    start < 400000 and end >= 400000 and margin < 2000
+
+If it picks a row, that margin may be either program's. Cut `weld`'s samples out into a log of their
+own, with the sample after them, and run that without `program` in the filters to see how close `weld`
+came.
 
 ## What's proved, and what's tested
 The proofs start from what the libraries read from the three files, and end at the cells of a row.
@@ -123,11 +141,14 @@ Proved of the events, for any arm and any samples:
 
 Proved of the stays, for any arm, any samples and any `--merge`, once a log has been read to its end:
 - Every moment that a joint spends in a zone lies in exactly one stay for that zone. Two stays in one
-  zone are more than `--merge` apart.
+  zone are more than `--merge` apart, or the program changed between their starts. They never touch, so
+  no visit is cut in two.
+- Two visits with a change of program between them are never merged.
 - No moment of a stay has less room than its `margin`, even after merging. The joint really had that
   room at its `time`, and at no earlier moment of the stay.
-- The stays are in the order above. Each is given at the first sample that's later than its end by
-  `--merge` or more, or at the log's end if there's none.
+- The stays are in the order above. Each is given at the first sample that's later than its end and is
+  either a change of program or later by `--merge` or more, or at the log's end if there's none. Only a
+  stay that went on across a change can be given sooner, and never before the joint is out of the zone.
 - Without merging, a zone gets a new stay between two samples just when the joint reaches that
   threshold from the safe side, and the stay starts exactly on the threshold. Matching those starts
   with a whole log's `enter` events, one for one, is only tested.
@@ -168,6 +189,7 @@ Only tested:
 - The six angles of a row, which are worked out in floats.
 - That a merged stay has no gap longer than `--merge`, and that a stay ends when its last visit does.
   Working out a stay's `side`, `visits`, `open`, `program` and `line`.
+- That a stay which went on across a change is given as soon as the order of rows allows.
 - Which values of `--merge` are refused.
 - Writing a row's times, duration, program and log name, quoting its cells, and printing rows and
   messages in order.

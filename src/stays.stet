@@ -57,6 +57,10 @@ fn Stay.new(zone: Zone, visit: Span, from: Sample, to: Sample) -> Stay {
 
 // Adds the next stretch of time in the zone, which goes on from the last if `from` is in the zone.
 fn Stay.extend(edit self, visit: Span, from: Sample, to: Sample) {
+  claim @zone == old @zone and @span.start == old @span.start and @span.end == visit.end
+  claim @span.margin == min(old @span.margin, visit.margin)
+  claim @span.time == if visit.margin < old @span.margin { visit.time } else { old @span.time }
+
   if not @zone.has(from.angles[@zone.joint - 1]) { @visits += 1 }
   @span.end = visit.end
   if visit.margin < @span.margin {
@@ -303,6 +307,9 @@ fn Watch.advance(edit self, from: Sample, to: Sample, is_change: Bool) -> List<S
         and not is_in_new_run
         and stay.span.end.until(visit.start) <= @merge {
       spec shorter = stay.span
+
+      // The stay so far ends by `from`, and the visit starts no sooner.
+      proof either_side_of(from.time, shorter.end, visit.start)
       stay.extend(visit, from, to)
       proof covered_by_longer(@zone, @finished, shorter, visit, stay.span, @steps, step)
     } else {

@@ -13,6 +13,11 @@ spec fn is_join(span: Span, visit: Span, joined: Span) -> Bool {
     and joined == Span { start: span.start, end: visit.end, time: worst.time, margin: worst.margin }
 }
 
+proof fn either_side_of(time: Int, end: Instant, start: Instant) {
+  require end.whole < time or end.is_at(time), time <= start.whole
+  claim end.exact().is_at_most(start.exact())
+}
+
 // Merging hides nothing: the joined span accounts for each moment that either part did.
 proof fn join_accounts(
   zone: Zone,

@@ -1,0 +1,75 @@
+# Reviews
+
+## 2027-01-07, of da347c1
+No event or stay broke a rule in SPEC.md or NOTES.md. There's one bug, of speed. **The first two questions
+for the owner matter more:** in each, a program that came too close passes.
+
+The inputs use example/arm.json, where joint 4's upper limit is 185000 and its warning is at 175000.
+
+### Bug
+**Signing off one program as README.md advises takes minutes on a long log.** It says to add a filter for
+each change of program. This writes 16 hours of a 10-second cycle (115,200 samples), and those 11,520
+filters:
+
+    log, filters = open('shift.csv', 'w'), open('weld.txt', 'w')
+    print('time,j1,j2,j3,j4,j5,j6,program,line', file=log)
+    print('program = "weld" and margin < 2000', file=filters)
+    for i in range(16 * 3600 * 2):
+        t, program = i * 500000, 'weld' if i % 20 < 14 else 'park'
+        print(f'{t},0,0,0,{176000 if i % 4 == 1 else 169000},50000,0,{program},1', file=log)
+        if i and i % 20 in (0, 14):
+            print(f'start < {t} and end >= {t} and margin < 2000', file=filters)
+
+`tmp/main --stays --arm example/arm.json --filters weld.txt shift.csv` prints just the header, which is
+right, but takes **280 s**. Seconds would do: it takes 16 s with `margin < 2000` first in each filter, and
+the filter `true` prints all 28,800 stays in a second or less. An 8-hour log at 250 Hz took 101 s, against
+13 s and 7 s.
+
+### For the owner to decide
+README.md or NOTES.md names or implies each of these gaps. In each, the run prints only the header and
+exits with 0, which README.md calls a pass. The worst are first.
+
+1. **Should `--merge` still be able to put a finished visit of `weld` down to `park`?** The ticket "End a
+   stay when the program changes" set out to stop that. Here `weld` goes 5 degrees past the limit and comes
+   right out again:
+
+       time,j1,j2,j3,j4,j5,j6,program,line
+       0,0,0,0,166500,50000,0,weld,1
+       10000,0,0,0,190000,50000,0,weld,2
+       20000,0,0,0,166500,50000,0,weld,3
+       40000,0,0,0,191000,50000,0,park,4
+       50000,0,0,0,165500,50000,0,park,5
+
+   With `--stays`, `program = "weld" and margin < 2000` picks two rows with a margin of -5000. Add
+   `--merge 100000`, and it picks none. Only `park`'s sample shows the second visit, but the straight line
+   gets to the zone before 40000, so the visits merge as `park`'s. The ticket's own first case fails in the
+   same way if its sample at 30000 is left out. NOTES.md has this as a rule, and not as an open question.
+2. **Should a change of program cut a visit in two?** This is the open question in NOTES.md. With samples
+   10000 apart, take joint 4 through 166500, 183500 and 180000 under `weld`, and then 180000, 184500 and
+   165500 under `park`. With or without `--merge`, there's one stay, which is `park`'s, and the same filter
+   picks nothing. The ticket says that what the joint does under the next program is a new stay, which would
+   give `weld` a row with a margin of 1500. README.md's extra filter does catch this case and the one above,
+   but it has to be written for each change in each log.
+3. **Should a log with no samples pass?** One with only its header does, as when a logger dies at its start.
+4. **Should a filter pass if it asks for more room than the warning covers?** Set joint 4's `margin` to 0
+   and take it to 184999, or set it to 1000 and take it to 183500. example/close_calls.txt asks for anything
+   within 2000, and picks nothing, since the joint was in no zone.
+5. **Should filters that can't match anything pass?** A log that goes to 190000 passes with
+   `program = "weld"` if it has `Weld` or ` weld`. `kind like "limt"` and a file of only comments also pick
+   nothing.
+6. **Should a run without `--stays` warn of what it can't see?** A log that goes from 190000 to 195000 has
+   no events. And `margin < 2000` misses a joint that gets to 184900, since its events have the warning's
+   margin, 10000.
+7. **Should a crossing between two logs be found?** Joint 5 ends one at 5000, and begins the next at -5000
+   ten microseconds later. No flip is reported, even with `--stays`.
+8. **Should a quoted cell be allowed a lone CR?** If three rows are parted by CR alone, and stray quotes
+   open the first one's `program` and close the third's, the middle row is lost, even at 190000.
+
+### Also tried, with nothing found
+- 6,000 random logs against a new model in exact fractions, as events and as stays: 360,000 rows, with every
+  cell compared. They were full of ties, touches and changes of program, with times from -2^63 and angles up
+  to 900 million degrees. The cases in examples.jsonl and ticket.jsonl pass too.
+- About 60 odd cells, headers and line endings, 80 odd filters, and arms with repeated, extra or cut keys.
+- A log joined to itself, named twice, reached by a link, replaced or emptied while it was read, and the
+  tool piped into itself. A full or closed output, and a log that arrives slowly.
+- 120,000 columns, `like` on a 500 KB name, and 7.2 million samples, which took 7 s and 1.3 MB.

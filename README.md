@@ -111,13 +111,16 @@ grow with the log. A stay that a change of program has ended doesn't wait for `-
 
 ### Signing off one program
 In a log of many programs, add the program to each filter, as in `program = "weld" and margin < 2000`.
-A separate visit under `park` can't hide one of `weld`'s, however large `--merge` is.
+A visit that starts after `park` has begun can't hide one of `weld`'s, however large `--merge` is.
 
 **That isn't enough if a joint is in a zone at the moment when `weld` starts or ends.** A visit is
 never cut in two, so its stay runs on across the change, until the joint leaves the zone. The stay has
-just one `program`, that of its worst moment, and if that's `park`, the filter above misses it. To
-catch those, add a filter without `program` for the time of each change to or from `weld`. For a change
-at 400000, that's
+just one `program`, that of its worst moment, and if that's `park`, the filter above misses it. It then
+also misses any earlier visits of `weld`'s that were merged into that stay. This can happen even if
+`weld`'s last sample is clear of the zone, when `park`'s first is in it.
+
+To catch those, add a filter without `program` for the time of each change to or from `weld`. For a
+change at 400000, that's
 
     start < 400000 and end >= 400000 and margin < 2000
 
@@ -127,7 +130,9 @@ came.
 
 ## What's proved, and what's tested
 The proofs start from what the libraries read from the three files, and end at the cells of a row.
-They cover runs that don't panic. A *threshold* is a limit, a warning or an edge of the flip band.
+They cover runs that don't panic. A *threshold* is a limit, a warning or an edge of the flip band. A
+filter *can't decide* if its answer depends on a field that isn't there, or on values that can't be
+compared.
 
 Proved of the events, for any arm and any samples:
 - An event's time lies between its two samples, and the straight line through them is exactly on the
@@ -143,12 +148,15 @@ Proved of the stays, for any arm, any samples and any `--merge`, once a log has 
 - Every moment that a joint spends in a zone lies in exactly one stay for that zone. Two stays in one
   zone are more than `--merge` apart, or the program changed between their starts. They never touch, so
   no visit is cut in two.
-- Two visits with a change of program between them are never merged.
+- Two visits with a change of program between them are never merged. A stay can still run across a
+  change, so this doesn't mean that a filter on `program` finds
+  [all of that program's close calls](#signing-off-one-program).
 - No moment of a stay has less room than its `margin`, even after merging. The joint really had that
   room at its `time`, and at no earlier moment of the stay.
-- The stays are in the order above. Each is given at the first sample that's later than its end and is
-  either a change of program or later by `--merge` or more, or at the log's end if there's none. Only a
-  stay that went on across a change can be given sooner, and never before the joint is out of the zone.
+- The stays are in the order above.
+- A stay goes to the filters at the first sample after its end where `--merge` has run out or the
+  program changes, or else at the log's end. One that ran across a change may go sooner, but never while
+  the joint is still in the zone.
 - Without merging, a zone gets a new stay between two samples just when the joint reaches that
   threshold from the safe side, and the stay starts exactly on the threshold. Matching those starts
   with a whole log's `enter` events, one for one, is only tested.
@@ -156,17 +164,16 @@ Proved of the stays, for any arm, any samples and any `--merge`, once a log has 
 Proved of the filters:
 - Looking up a field in the tables above gives the event's or the stay's own value, and no other field
   is found. Handing that value to the filter is only tested.
-- A time with a fraction is given as digits that are below, equal to or above any number of up to
-  30 places just as the exact time is. Reading and comparing those digits is only tested.
-- A filter that tests `joint`, `kind`, `side`, `direction` or a stay's `open` for equality with a value
-  of the right kind that it never has is never run. That check objects to no other filter, and to no
-  value that an event or a stay can have. Its message, and that it gives the first such value, are only
-  tested.
+- A time with a fraction is turned into a decimal without changing how it compares with any number of
+  up to 30 places. The comparison itself is only tested.
+- A filter with an impossible value, such as `kind = "limt"` or `joint in (4, 7)`, is never run. This
+  covers tests for equality on `joint`, `kind`, `side`, `direction` and a stay's `open`. The check never
+  refuses a value that the field can have. Its message is only tested.
 - The filters pick an event or a stay when all of them can decide and at least one matches.
-- If one can't decide, no more is read or printed, and the exit code is 1. The message gives a reason
-  from a test that leaves the filter undecided. If that test uses a field which the event or stay lacks,
-  it names such a field, and it never gives that reason for a field that's there. A test that looks
-  inside a field, such as `joint.max = speed`, is blamed on that field alone.
+- If one can't decide, no more is read or printed, and the exit code is 1. The message points to a
+  part of the filter that can't decide. If that part uses a missing field, the message names one, and
+  it never calls a field missing that's there. For a part that looks inside a field, such as
+  `joint.max = speed`, it names only `joint`.
 
 Proved of the command:
 - A line of a log that's accepted is never carried over into the next one's row, and a sample's row is
@@ -174,10 +181,12 @@ Proved of the command:
 - Each sample that's read is scanned, in one pass over its log, and the filters are asked about each
   event or stay. It's printed if they pick it, just once, and only then. A refused log's unfinished
   stays aren't printed.
-- A row has its own joint, kind, side, margin and line, and an event's direction or a stay's `visits`
-  and `open`. A blank program or line stays blank.
-- If a file can't be opened or its reader refuses it, the exit code is 2. Apart from `--help`, it's
-  only 0 if every log that was named has been read without a failure.
+- A row's cells have its event's or stay's own joint, kind, side, margin and line, and its `direction`,
+  or its `visits` and `open`. A blank program or line stays blank.
+- If a file can't be opened or is refused, the exit code is 2. For a row over 1 MiB, it's only proved
+  not to be 0.
+- Once the options are accepted, the exit code is only 0 if every log that was named has been read
+  without a failure. That the reading goes on to a log's last line is only tested.
 
 Only tested:
 - Reading the three files: which ones are refused, and that each line, column, limit and filter is
@@ -187,12 +196,13 @@ Only tested:
   a filter that can't decide. Nested filters are compared with a model, and comparisons of times
   with big integers.
 - The six angles of a row, which are worked out in floats.
-- That a merged stay has no gap longer than `--merge`, and that a stay ends when its last visit does.
-  Working out a stay's `side`, `visits`, `open`, `program` and `line`.
-- That a stay which went on across a change is given as soon as the order of rows allows.
-- Which values of `--merge` are refused.
-- Writing a row's times, duration, program and log name, quoting its cells, and printing rows and
-  messages in order.
+- That a stay is no longer than it should be: it starts with its first visit, ends with its last, and
+  has no gap longer than `--merge`.
+- Working out a stay's `duration`, `side`, `visits`, `open`, `program` and `line`.
+- That a stay which ran across a change goes to the filters as soon as the order of rows allows.
+- Which options and values of `--merge` are refused, and that the exit code is then 2.
+- Writing a row's times, duration, program and log name, quoting its cells and putting them under the
+  right headings, and printing rows and messages in order.
 - The events and the stays are also compared with slow models, and logs of 300,000 and 100,000 samples
   with Python's exact fractions.
 

@@ -651,3 +651,46 @@ test "a joint that's in a zone across a change has one stay, which is printed on
       == refusal("log.csv:6: j4: must be a whole number", printed)
   })
 }
+
+// Only `park`'s first sample shows the second visit, though the straight line gets there sooner.
+test "a visit on the way to the next program doesn't take over this one's" with scenarios {
+  log = columns
+    + "0,0,0,0,166500,50000,0,weld,1\n"
+    + "10000,0,0,0,190000,50000,0,weld,2\n"
+    + "20000,0,0,0,166500,50000,0,weld,3\n"
+    + "40000,0,0,0,191000,50000,0,park,4\n"
+    + "50000,0,0,0,165500,50000,0,park,5\n"
+  with_tool(() => {
+    expect run_stays(`program = "weld" and margin < 2000`, log, "--merge 100000 log.csv")
+      == CommandResult {
+        stdout: stays_header
+          + "log.csv,10000,4,limit,upper,-5000,weld,2,7872+16/47,12127+31/47,4256,1,none,0,0,0,190000,50000,0\n"
+          + "log.csv,10000,4,warning,upper,-5000,weld,2,3617+1/47,16382+46/47,12766,1,none,0,0,0,190000,50000,0\n",
+      }
+  })
+}
+
+// After `weld`'s last sample, joint 1 comes in and joint 5 goes right through. Joint 4 is in by
+// then.
+test "a visit only merges if it starts by its run's last sample" with scenarios {
+  log = columns
+    + "0,160000,0,0,174000,5000,0,weld,1\n"
+    + "1000,168000,0,0,178000,1000,0,weld,2\n"
+    + "2000,160000,0,0,174000,5000,0,weld,3\n"
+    + "3000,164000,0,0,175000,5000,0,weld,4\n"
+    + "4000,166000,0,0,179000,-5000,0,park,1\n"
+    + "5000,164000,0,0,171000,-5000,0,park,2\n"
+    + "6000,164000,0,0,176000,-5000,0,park,3\n"
+    + "7000,164000,0,0,171000,-5000,0,park,4\n"
+  with_tool(() => {
+    expect run_stays("true", log, "--merge 100000 log.csv") == CommandResult {
+      stdout: stays_header
+        + "log.csv,1000,1,warning,upper,2000,weld,2,625,1375,750,1,none,168000,0,0,178000,1000,0\n"
+        + "log.csv,1000,5,flip,upper,1000,weld,2,500,1500,1000,1,none,168000,0,0,178000,1000,0\n"
+        + "log.csv,3500,5,flip,upper,0,weld,4,3200,3800,600,1,none,165000,0,0,177000,0,0\n"
+        + "log.csv,4000,1,warning,upper,4000,park,1,3500,4500,1000,1,none,166000,0,0,179000,-5000,0\n"
+        + "log.csv,4000,4,warning,upper,6000,park,1,250,4500,4250,2,none,166000,0,0,179000,-5000,0\n"
+        + "log.csv,6000,4,warning,upper,9000,park,3,5800,6200,400,1,none,164000,0,0,176000,-5000,0\n",
+    }
+  })
+}

@@ -13,6 +13,9 @@ pub spec fn Instant.scaled(self) -> Int { @whole * @denominator + @numerator }
 
 pub spec fn Instant.is_at(self, time: Int) -> Bool { @whole == time and @numerator == 0 }
 
+// The first whole microsecond that's no earlier than this moment.
+pub spec fn Instant.ceiling(self) -> Int { @whole + Int(@numerator > 0) }
+
 // Any moment at all, as `top / bottom` microseconds. Unlike an Instant's, its numbers have no
 // limit.
 pub spec data Fraction { top: Int, bottom: Int } where bottom > 0

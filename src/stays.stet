@@ -153,14 +153,18 @@ spec fn has_change(steps: [Step], after: Int, until: Int) -> Bool {
   }
 }
 
-// Whether no visit of the span starts at or after a change of program that came during it. From
-// such a change on, each of its samples finds the joint in the zone, and not just arriving.
+// Whether no visit but the span's first starts after the last sample of the run in which it began.
+// From that sample on, each one in the span finds the joint in the zone, and from the change on,
+// not just arriving.
 spec fn starts_in_one_run(zone: Zone, span: Span, steps: [Step]) -> Bool {
   opaque
   every step in steps {
     (from, to) = (step.from.angles[zone.joint - 1], step.to.angles[zone.joint - 1])
-    if step.to.time <= span.end.whole and has_change(steps, span.start.whole, step.to.time) {
-      zone.has(to) and not zone.is_just_reached(from, to)
+    if has_change(steps, span.start.whole, step.to.time) {
+      (if span.start.ceiling() <= step.from.time < span.end.ceiling() { zone.has(from) })
+        and if step.to.time <= span.end.whole {
+          zone.has(to) and not zone.is_just_reached(from, to)
+        }
     }
   }
 }
@@ -531,7 +535,8 @@ pub fn Tracker.finish(self) -> List<Stay> {
     }
   }
 
-  // Two visits with a change of program between them are never merged.
+  // Two visits with a change of program between them are never merged, and nor is one that started
+  // by a run's last sample with one that starts after it.
   claim every stay in @reported + result { starts_in_one_run(stay.zone, stay.span, @steps) }
 
   // The joint really had each stay's margin at its time, and never less, nor as little any earlier.

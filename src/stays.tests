@@ -150,19 +150,23 @@ fn in_ticks(time: Instant) -> Int {
 // A stay in the model. Its times and its margin are multiplied by `ticks_per_step`.
 data Modeled { start: Int, end: Int, time: Int, margin: Int, line: Int, visits: Int, is_low: Bool }
 
-// Whether the program changes after one tick, and at or before another.
-fn changes_between(samples: [Sample], after: Int, until: Int) -> Bool {
+// Lists the ticks of the two samples at each change of program: a run's last and the next's first.
+fn changes_in(samples: [Sample]) -> List<(Int, Int)> {
+  var changes = List<(Int, Int)>()
   for at in 1..samples.size {
-    is_change = samples[at].program != samples[at - 1].program
-    if is_change and after < samples[at].time * ticks_per_step <= until { return true }
+    (last, first) = (samples[at - 1], samples[at])
+    if last.program != first.program {
+      changes.push((last.time * ticks_per_step, first.time * ticks_per_step))
+    }
   }
 
-  false
+  changes
 }
 
 // Whether a visit that starts at this tick would be part of the stay.
 fn can_join(samples: [Sample], stay: Modeled, time: Int, merge: Int) -> Bool {
-  time - stay.end <= merge * ticks_per_step and not changes_between(samples, stay.start, time)
+  time - stay.end <= merge * ticks_per_step
+    and not changes_in(samples).any(((last, change)) => stay.start < change and last < time)
 }
 
 // A model, which walks the whole path a tick at a time and solves no equation.

@@ -69,11 +69,12 @@ def visits_to(joint, width, cuts, room):
 
 
 changes = [now[0] for before, now in zip(samples, samples[1:]) if now[2] != before[2]]
+last_samples = [before[0] for before, now in zip(samples, samples[1:]) if now[2] != before[2]]
 
 
-# Numbers the run of a program in which a visit starts.
+# Counts the changes of program by a visit's start, and the runs whose last sample is before it.
 def run_of(visit):
-    return bisect.bisect_right(changes, visit[0][0])
+    return bisect.bisect_right(changes, visit[0][0]), bisect.bisect_left(last_samples, visit[0][0])
 
 
 def merged(visits, merge):

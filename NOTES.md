@@ -1,13 +1,7 @@
 # Notes
 
 ## Open questions about the spec
-- **Should a change of program cut a visit in two, if the joint is still in the zone?** The ticket
-  "End a stay when the program changes" reads that way, but it would break two rules below that the
-  ticket doesn't name. The moment of the change would lie in two stays, or else the first would have no
-  last moment, and perhaps a `margin` that it never had (9). The second would begin with no `enter`
-  event (10). So the visit stays whole, and its stay ends when it does. That stay still has only its
-  worst moment's `program`, so a filter on the other program misses it. Cutting it needs the owner to
-  change rules 9 and 10.
+None.
 
 ## Rules that must always hold
 1. A crossing's time lies between its two samples, and the straight line through them meets the
@@ -29,6 +23,7 @@
     after the log's first sample, one for one.
 11. Memory doesn't grow with a log's length.
 12. Two visits with a change of program between them are never merged.
+13. No stay joins a visit that started by a run's last sample to one that starts after that sample.
 
 ## Other rules
 - An event's `margin` is the room that the joint has left at that moment, and not how close it came
@@ -71,9 +66,8 @@
 - An arm is refused if a joint's two warnings meet or overlap, or if its flip band is 0.
 - Control characters in a program's or a log's name are printed as U+FFFD.
 - A joint whose `margin` is 0 has no warning zones, just as it has no warning events.
-- A visit belongs to the run of a program in which it starts. One that goes on across a change can
-  merge with that run's earlier visits, but no later visit joins it. That includes one whose last moment
-  is the change itself.
+- A visit that goes on across a change can merge with earlier visits if it started by its run's last
+  sample, but no later visit joins it. That includes one whose last moment is the change itself.
 - A stay is final at the first sample that's later than its end, if the program has changed since the
   stay began, or else at the first that's later by `--merge` or more. It's printed then, unless a stay
   that could still grow is ahead of it in the order of rows. That only delays a stay that went on across

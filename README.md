@@ -91,7 +91,8 @@ are at most N microseconds apart are one stay, which tames encoder noise. N is f
 Visits never merge across a change of program, whatever N is. The program changes at a sample whose
 `program` isn't exactly that of the sample before, and a blank is a program of its own. A visit belongs
 to the run in which it starts, so one that starts exactly at a change is the new program's. `weld`,
-`park` and `weld` again are three runs, and a change of `line` ends nothing.
+`park` and `weld` again are three runs, and a change of `line` ends nothing. A visit that starts later
+than a run's last sample never joins an earlier stay, even if it's over before the change.
 
 Filters pick whole stays, after merging, and can test these fields. A stay has no `direction`.
 
@@ -111,7 +112,7 @@ grow with the log. A stay that a change of program has ended doesn't wait for `-
 
 ### Signing off one program
 In a log of many programs, add the program to each filter, as in `program = "weld" and margin < 2000`.
-A visit that starts after `park` has begun can't hide one of `weld`'s, however large `--merge` is.
+A visit that starts after `weld`'s last sample can't hide an earlier one, however large `--merge` is.
 
 **That isn't enough if a joint is in a zone at the moment when `weld` starts or ends.** A visit is
 never cut in two, so its stay runs on across the change, until the joint leaves the zone. The stay has
@@ -146,9 +147,10 @@ Proved of the events, for any arm and any samples:
 
 Proved of the stays, for any arm, any samples and any `--merge`, once a log has been read to its end:
 - Every moment that a joint spends in a zone lies in exactly one stay for that zone. Two stays in one
-  zone are more than `--merge` apart, or the program changed between their starts. They never touch, so
-  no visit is cut in two.
-- Two visits with a change of program between them are never merged. A stay can still run across a
+  zone are more than `--merge` apart, or the later starts after the last sample of the run in which the
+  earlier began. They never touch, so no visit is cut in two.
+- Two visits with a change of program between them are never merged, and nor is one that started by a
+  run's last sample with one that starts after it. A stay can still run across a
   change, so this doesn't mean that a filter on `program` finds
   [all of that program's close calls](#signing-off-one-program).
 - No moment of a stay has less room than its `margin`, even after merging. The joint really had that

@@ -145,6 +145,13 @@ spec fn hides_nothing(zone: Zone, span: Span, steps: [Step]) -> Bool {
 // The time of the latest sample.
 spec fn latest(steps: [Step]) -> Int { steps.last()?.to.time else 0 }
 
+// Whether each step goes forward in time or is the log's first, and none is later than the last.
+spec fn is_timely(steps: [Step]) -> Bool {
+  every step in steps {
+    (step.from.time < step.to.time or step.from == step.to) and step.to.time <= latest(steps)
+  }
+}
+
 // Whether the program changes later than `after`, and no later than `until`.
 spec fn has_change(steps: [Step], after: Int, until: Int) -> Bool {
   opaque
@@ -169,10 +176,21 @@ spec fn starts_in_one_run(zone: Zone, span: Span, steps: [Step]) -> Bool {
   }
 }
 
-// Whether `later` starts too late to join `span`: by more than `merge`, or in another run.
+// Whether the run that `start` is in has its last sample before `later`.
+spec fn is_after_run(steps: [Step], start: Instant, later: Instant) -> Bool {
+  opaque
+  any step in steps {
+    step.from.program != step.to.program
+      and start.whole < step.to.time
+      and step.from.time < later.ceiling()
+  }
+}
+
+// Whether `later` starts too late to join `span`: by more than `merge`, or after its run's last
+// sample.
 spec fn is_too_late(span: Span, later: Instant, steps: [Step], merge: Merge) -> Bool {
   span.end.is_apart(later, merge)
-    or (span.end.is_apart(later, 0) and has_change(steps, span.start.whole, later.whole))
+    or (span.end.is_apart(later, 0) and is_after_run(steps, span.start, later))
 }
 
 spec fn are_apart(a: Span, b: Span, steps: [Step], merge: Merge) -> Bool {
@@ -200,7 +218,7 @@ type Watch {
   steps: ProofOnly<List<Step>>,
   finished: ProofOnly<List<Span>>,  // of the stays that `advance` has returned
 }
-  claim @steps.size > 0 and every step in @steps { step.to.time <= latest(@steps) }
+  claim @steps.size > 0 and is_timely(@steps)
   claim covers_all(@zone, @finished + spans_of(@pending), @steps)
   claim every span in @finished {
     is_real(@zone, span, @steps) and is_settled(span, @steps, @merge)
@@ -306,9 +324,9 @@ fn Watch.advance(edit self, from: Sample, to: Sample, is_change: Bool) -> List<S
 
   var finished = List<Stay>()
   if visit_in(@zone, from, to) is some(visit) {
-    is_in_new_run = is_change and visit.start.whole == to.time
+    starts_after_run = is_change and not @zone.has(from.angles[@zone.joint - 1])
     if edit @pending is some(stay)
-        and not is_in_new_run
+        and not starts_after_run
         and stay.span.end.until(visit.start) <= @merge {
       spec shorter = stay.span
 
@@ -527,8 +545,8 @@ pub fn Tracker.finish(self) -> List<Stay> {
     }
   }
 
-  // It lies in no other, since a zone's stays are too far apart to merge, or began in different
-  // runs.
+  // It lies in no other, since a zone's stays are too far apart to merge, or the later began after
+  // the last sample of the earlier's run.
   claim every a in @reported + result {
     every b in @reported + result {
       if a.zone == b.zone and a.span != b.span { are_apart(a.span, b.span, @steps, @merge) }

@@ -73,16 +73,33 @@ test "a visit that goes on across a change stays whole, and no later one joins i
   samples = [
     sample(0, 3, "weld"),
     sample(10, 2, "weld"),
+    sample(15, 3, "weld"),
     sample(20, 4, "park"),
     sample(30, 2, "park"),
     sample(40, 4, "park"),
   ]
 
   // When merging, the first row waits a sample for the touch of the limit at 20, which could grow.
-  last = "sample 5: 35 to 40 (5), 0 at 40, 1 end"
-  expect warnings_in(samples, 100) == ["sample 4: 0 to 25 (25), 0 at 20, 2 start", last]
+  last = "sample 6: 35 to 40 (5), 0 at 40, 1 end"
+  expect warnings_in(samples, 100) == ["sample 5: 0 to 25 (25), 0 at 20, 2 start", last]
   expect warnings_in(samples, 0)
-    == ["sample 1: 0 to 0 (0), 1 at 0, 1 start", "sample 3: 15 to 25 (10), 0 at 20, 1 none", last]
+    == ["sample 1: 0 to 0 (0), 1 at 0, 1 start", "sample 4: 15 to 25 (10), 0 at 20, 1 none", last]
+}
+
+test "a visit that starts between two runs' samples merges with neither run's" {
+  samples = [
+    sample(0, 3, "weld"),
+    sample(10, 2, "weld"),
+    sample(20, 4, "park"),
+    sample(30, 2, "park"),
+    sample(40, 4, "park"),
+  ]
+
+  expect warnings_in(samples, 100) == [
+    "sample 2: 0 to 0 (0), 1 at 0, 1 start",
+    "sample 4: 15 to 25 (10), 0 at 20, 1 none",
+    "sample 5: 35 to 40 (5), 0 at 40, 1 end",
+  ]
 }
 
 test "a stay whose last moment is the change is ended by it" {

@@ -81,18 +81,24 @@ proof fn one_more_step(steps: [Step], step: Step) {
       == (has_change(steps, after, until)
         or (step.from.program != step.to.program and after < step.to.time <= until))
   }
+
+  claim every start: Instant, later: Instant {
+    if is_after_run(steps, start, later) { is_after_run(steps + [step], start, later) }
+  }
 }
 
 // No visit that begins after a stay is settled could have joined it.
 proof fn settled_is_apart(span: Span, steps: [Step], step: Step, start: Instant, merge: Merge) {
-  require is_settled(span, steps, merge)
+  require is_settled(span, steps, merge), is_timely(steps)
   require latest(steps) <= start.whole, not start.is_at(latest(steps))
   claim is_too_late(span, start, steps + [step], merge)
 }
 
 // A stay is settled once a visit has begun that's too late to join it.
 proof fn apart_is_settled(zone: Zone, span: Span, visit: Span, steps: [Step], merge: Merge) {
-  require is_too_late(span, visit.start, steps, merge), is_real(zone, visit, steps)
+  require is_too_late(span, visit.start, steps, merge),
+    is_real(zone, visit, steps),
+    is_timely(steps)
   require visit.end.is_at(latest(steps)) or visit.end.whole < latest(steps)
   claim is_settled(span, steps, merge) and span.end.is_before(visit.end)
 
@@ -109,7 +115,8 @@ proof fn wholes_in_order(a: Instant, b: Instant) {
 
 // A later sample does nothing to a stay that's settled.
 proof fn stays_settled(zone: Zone, span: Span, steps: [Step], step: Step, merge: Merge) {
-  require is_settled(span, steps, merge), latest(steps) < step.to.time
+  require is_settled(span, steps, merge), latest(steps) == step.from.time < step.to.time
+  require is_timely(steps)
   require is_real(zone, span, steps), starts_in_one_run(zone, span, steps)
   claim span.end.whole < latest(steps) and is_settled(span, steps + [step], merge)
   claim is_real(zone, span, steps + [step]) and starts_in_one_run(zone, span, steps + [step])

@@ -694,3 +694,31 @@ test "a visit only merges if it starts by its run's last sample" with scenarios 
     }
   })
 }
+
+const close_log = columns
+  + "0,0,0,0,166500,50000,0,weld,1\n"
+  + "10000,0,0,0,183500,50000,0,weld,2\n"
+  + "20000,0,0,0,166500,50000,0,weld,3\n"
+
+// The zeros cover a sample at 190000.
+test "a block of zero bytes can't hide a log's rows" with scenarios {
+  log = columns
+    + "0,0,0,0,170000,50000,0,weld,1\n"
+    + "10000,0,0,0,180000,50000,0,weld,2\n"
+    + "20000,0,0,0,170000,50000,0,we{"\0".repeat(34)}ld,4\n"
+    + "40000,0,0,0,170000,50000,0,weld,5\n"
+  with_tool(() => {
+    expect run_example_arm("true", log) == refusal(
+      "log.csv:4: this line has a zero byte",
+      header + "log.csv,5000,4,warning,upper,enter,10000,weld,1,0,0,0,175000,50000,0\n",
+    )
+  })
+}
+
+// The zeros join two comments, and cover `margin < 2000`.
+test "a block of zero bytes can't hide a filter" with scenarios {
+  filters = "# On a limit\nkind = \"limit\"\n# Close {"\0".repeat(27)}wrist\nkind = \"flip\"\n"
+  with_tool(() => {
+    expect run_stays(filters, close_log) == refusal("saved:3: this line has a zero byte")
+  })
+}

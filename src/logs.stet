@@ -44,6 +44,8 @@ pub fn Reader.add_line(edit self, line: [u8]) -> Sample? {
     @rows.raw_lines() == line
   }
 
+  claim if succeeds { not line.has(0) }
+
   had_header = @has_header()
   has_ending = line.ends_with("\n")
   match @rows.add_line(line) {

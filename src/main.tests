@@ -722,3 +722,37 @@ test "a block of zero bytes can't hide a filter" with scenarios {
     expect run_stays(filters, close_log) == refusal("saved:3: this line has a zero byte")
   })
 }
+
+// These have quotes, an ignored column, comments, blank lines and letters of two bytes.
+const noted_log = "time,j1,j2,j3,j4,j5,j6,program,line,\"Größe\"\r\n"
+  + "0,0,0,0,160000,9000,0,\"tür, left\",1,ok\n"
+  + "\n"
+  + "1000,0,0,0,175000,9000,0,tür,2,\"\"\r\n"
+  + "2000,0,0,0,160000,9000,0,park,3,ok\n"
+
+const noted_filters = "# Für die Tür\nprogram = \"tür\"\r\n\n  # Others\njoint = 4\n# End"
+
+// Returns the whole lines before this byte, and the number of the line that it's in.
+fn lines_before(text: Str, at: Int) -> (List<u8>, Int) {
+  size = text.bytes[..at].find_last('\n').map(ending => ending + 1) else 0
+  (text.bytes[..size], text.bytes[..at].count(byte => byte == '\n') + 1)
+}
+
+test "a file is refused at its first zero byte, wherever a block of them lies" with scenarios {
+  (name, text) = each(("a.csv", noted_log[..]), ("all", noted_filters))
+  size = each(1, 2, 36, 4096)
+  with_tool(() => {
+    write_file(name, text)
+    expect run_command("-a arm.json -f all a.csv").exit_code == 0
+    for start in 0..=text.size {
+      (before, line) = lines_before(text, start)
+      write_file(name, before)
+      printed = if name == "all" { "" } else { run_command("-a arm.json -f all a.csv").stdout }
+
+      rest = text.bytes[min(start + size, text.size)..]
+      write_file(name, concat([text.bytes[..start], List.filled(size, u8(0)), rest]))
+      expect run_command("-a arm.json -f all a.csv")
+        == refusal("{name}:{line}: this line has a zero byte", printed)
+    }
+  })
+}

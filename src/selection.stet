@@ -33,6 +33,8 @@ pub fn parse(file: Str, mode: Mode) -> List<Saved> {
     every each in result { not has_typo(each.filter, 0, mode) }
   }
 
+  claim if succeeds { not file.has(0) }
+
   var saved = List<Saved>()
   for index, text in file.trim_prefix("\u{feff}").lines() {
     line = index + 1

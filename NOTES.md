@@ -24,6 +24,7 @@ None.
 11. Memory doesn't grow with a log's length.
 12. Two visits with a change of program between them are never merged.
 13. No stay joins a visit that started by a run's last sample to one that starts after that sample.
+14. When a run exits with 0, no log and no file of filters had a zero byte.
 
 ## Other rules
 - An event's `margin` is the room that the joint has left at that moment, and not how close it came
@@ -64,7 +65,7 @@ None.
 - A number in a filter has at most 30 digits after the point, which keeps comparisons with times exact.
 - An angle is within a billion degrees of zero, and a log's row is at most 1 MiB with its ending.
 - An arm is refused if a joint's two warnings meet or overlap, or if its flip band is 0.
-- Control characters in a program's or a log's name are printed as U+FFFD.
+- Control characters that a program's or a log's name is allowed to have are printed as U+FFFD.
 - A joint whose `margin` is 0 has no warning zones, just as it has no warning events.
 - A visit that goes on across a change can merge with earlier visits if it started by its run's last
   sample, but no later visit joins it. That includes one whose last moment is the change itself.

@@ -37,6 +37,10 @@ one of each file.
   `direction` with a text that it never has, or `joint` with a number other than 1 to 6. Case matters,
   so that includes `kind = "Limit"`. With `--stays`, `open` is checked too.
 
+A power cut can leave a block of zero bytes in place of rows or filters. So a log is refused at the first
+line that has a zero byte, in any cell, and a file of filters that has one is refused even if it's in a
+comment.
+
 ## Events
 Filters can test these fields.
 

@@ -49,6 +49,8 @@ pub fn Reader.add_line(edit self, line: [u8]) -> Sample? {
   had_header = @has_header()
   has_ending = line.ends_with("\n")
   match @rows.add_line(line) {
+    // A power cut can leave a block of zeros that runs from a cell of one row into a later row's.
+    _ if line.has(0) => fail Damage { line: @rows.line, message: "this line has a zero byte" }
     :invalid(kind) => fail Damage { line: @rows.error_line(), message: "{kind.message()}" }
 
     // CSV lets a quoted cell run on, but then two stray quotes would hide the rows between them.

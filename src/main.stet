@@ -50,8 +50,12 @@ fn read_arm(file: cli.File) -> Arm {
 }
 
 fn read_filters(file: cli.File, mode: Mode) -> List<Saved> {
-  selection.parse(io.read_text(file.path()), mode) catch selection.Invalid(e) {
-    fail Failure.bad_input("{file.text()}:{e.line}: {e.message}")
+  contents = io.read(file.path())
+  selection.parse(contents, mode) catch e {
+    fail Failure.bad_input(match e {
+      selection.Invalid(invalid) => "{file.text()}:{invalid.line}: {invalid.message}"
+      selection.NotUtf8(_) => "{file.text()}: it isn't UTF-8 text"
+    })
   }
 }
 
@@ -194,7 +198,7 @@ fn main() -> u8 {
   // Input that can't be read never passes for a log with nothing to report.
   claim if logs.Reader.add_line failed _ or logs.Reader.finish failed _ { result == 2 }
   claim if Arm.read failed _ or selection.parse failed _ { result == 2 }
-  claim if io.read failed _ or io.read_text failed _ or io.reader_or_stdin failed _ { result == 2 }
+  claim if io.read failed _ or io.reader_or_stdin failed _ { result == 2 }
   claim if io.Reader.next failed _ or each_line failed _ { result != 0 }
   claim after run(_) failed Failure(:undecided(message)) { report_error(1, message) called }
 

@@ -161,6 +161,9 @@ test "bad input stops the run, and the message says where it is" with scenarios 
     expect run_filters("true", "-") == refusal("-:1: there's no header row", header)
     expect run_filters("\njoint =") == refusal("saved:2: expected a name or a value at byte 7")
 
+    write_file("all", concat(["# ", [u8(0xff)]]))
+    expect run_command("-a arm.json -f all a.csv") == refusal("all: it isn't UTF-8 text")
+
     write_file("a.csv", weld_log + "9000,0,x,0,0,0,0,park,2\n")
     expect run_filters("joint = 5")
       == refusal("a.csv:5: j2: must be a whole number", header + flip_row)

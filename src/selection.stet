@@ -6,6 +6,7 @@ import ./record { Mode, Record, field, is_field, is_never, max_places, typo }
 pub data Saved { line: Int, filter: Filter }
 
 pub data Invalid { line: Int, message: Text }
+pub data NotUtf8 {}
 
 // The filter on this line couldn't say whether it matches a record.
 pub data Undecided { line: Int, obstacle: Obstacle }
@@ -28,15 +29,22 @@ spec fn has_typo(filter: Filter, depth: Int, mode: Mode) -> Bool {
 }
 
 // Reads one filter from each line that isn't blank or a comment.
-pub fn parse(file: Str, mode: Mode) -> List<Saved> {
+pub fn parse(file: [u8], mode: Mode) -> List<Saved> {
   claim if succeeds {
     every each in result { not has_typo(each.filter, 0, mode) }
   }
 
   claim if succeeds { not file.has(0) }
 
+  // Zeros may have replaced whole filters. They can cut a letter in two, so they're sought first.
+  if file.find(0) is some(at) {
+    line = file[..at].count(byte => byte == '\n') + 1
+    fail Invalid { line, message: "this line has a zero byte" }
+  }
+
+  contents = file.utf8() else fail NotUtf8 {}
   var saved = List<Saved>()
-  for index, text in file.trim_prefix("\u{feff}").lines() {
+  for index, text in contents.trim_prefix("\u{feff}").lines() {
     line = index + 1
 
     // If a file's lines ended in CR alone, a comment at its top would hide all of its filters.

@@ -24,7 +24,10 @@ const usual = event_at(Instant.between(0, 1000, 1, 3))
 fn outcome(file: Str, event: Event = usual) -> Text { outcome_for(file, :event(event)) }
 
 fn outcome_for(file: Str, record: Record) -> Text {
-  saved = parse(file, record.mode()) catch e { return "line {e.line} is invalid: {e.message}" }
+  saved = parse(file, record.mode()) catch Invalid(e) {
+    return "line {e.line} is invalid: {e.message}"
+  }
+
   is_picked = picks(saved, record) catch e {
     return if e.obstacle is :lacks(name, _) {
       "line {e.line} lacks {name.text}"

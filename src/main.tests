@@ -759,3 +759,42 @@ test "a file is refused at its first zero byte, wherever a block of them lies" w
     }
   })
 }
+
+// `weld` comes within 1500, and the joint is still in the zone when `park` comes closer.
+test "one filter signs off a program whose stay runs on into the next" with scenarios {
+  log = columns
+    + "0,0,0,0,166500,50000,0,weld,1\n"
+    + "10000,0,0,0,183500,50000,0,weld,2\n"
+    + "20000,0,0,0,180000,50000,0,weld,3\n"
+    + "30000,0,0,0,180000,50000,0,park,4\n"
+    + "40000,0,0,0,184500,50000,0,park,5\n"
+    + "50000,0,0,0,165500,50000,0,park,6\n"
+    + "60000,0,0,0,184500,50000,0,park,7\n"
+    + "70000,0,0,0,165500,50000,0,park,8\n"
+  with_tool(() => {
+    expect run_stays(`(program = "weld" or changes > 0) and margin < 2000`, log) == CommandResult {
+      stdout: stays_header
+        + "log.csv,40000,4,warning,upper,500,park,5,5000,45000,40000,1,none,0,0,0,184500,50000,0\n",
+    }
+  })
+}
+
+test "a stay's changes include one at its end, but not one at its start" with scenarios {
+  filters = "joint = 1 and changes = 1\njoint = 4 and changes = 3\njoint = 6 and changes = 0\n"
+  log = columns
+    + "0,164000,0,0,180000,50000,330000,weld,1\n"
+    + "1000,166000,0,0,181000,50000,330000,weld,2\n"
+    + "2000,165000,0,0,180000,50000,340000,park,1\n"
+    + "3000,160000,0,0,180000,50000,345000,park,2\n"
+    + "4000,160000,0,0,180000,50000,335000,park,3\n"
+    + "5000,160000,0,0,180000,50000,330000,,\n"
+    + "6000,160000,0,0,180000,50000,330000,weld,1\n"
+  with_tool(() => {
+    expect run_stays(filters, log) == CommandResult {
+      stdout: stays_header
+        + "log.csv,1000,1,warning,upper,4000,weld,2,500,2000,1500,1,none,166000,0,0,181000,50000,330000\n"
+        + "log.csv,3000,6,warning,upper,5000,park,2,2000,3500,1500,1,none,160000,0,0,180000,50000,345000\n"
+        + "log.csv,1000,4,warning,upper,4000,weld,2,0,6000,6000,1,both,166000,0,0,181000,50000,330000\n",
+    }
+  })
+}

@@ -1,6 +1,7 @@
 import ./arm { Kind, Limits }
 import ./crossing { Angle }
 import ./events { Scanner }
+import ./selection
 
 const limits = Limits { min: -4, max: 4, margin: 1 }
 
@@ -317,4 +318,43 @@ test "without merging, stays begin at the enter events after the first sample" (
     )
 
   expect starts.sorted() == entries.sorted()
+}
+
+type SmallRoom = Int where -1 <= it <= 2
+
+// This looks only at the path and at what's picked, and knows no rule about merging.
+test "README.md's filter picks the stay of each moment when a program came too close" (
+  first: Move,
+  rest: List<Move>,
+  merge: SmallMerge,
+  room: SmallRoom,
+  chosen: Choice,
+) {
+  samples = samples_of(first, rest)
+  program = samples[chosen % samples.size].program
+  written = if program is some(name) { "\"{name}\"" } else { "null" }
+  saved = selection.parse("(program = {written} or changes > 0) and margin < {room}", :stays)
+  picked = track(samples, merge).filter(found => selection.picks(saved, :stay(found.1)))
+  for zone in zones.of_arm(test_arm) {
+    for line, from in samples {
+      if from.program != program { continue }
+      to = samples.get(line + 1) else from
+      for tick in 0..ticks_per_step by 21 {
+        time = from.time * (ticks_per_step - tick) + to.time * tick
+        angle =
+          from.angles[zone.joint - 1] * (ticks_per_step - tick) + to.angles[zone.joint - 1] * tick
+        left = match zone.side {
+          some(:lower) => 4 * ticks_per_step + angle
+          some(:upper) => 4 * ticks_per_step - angle
+          none => angle.abs()
+        }
+
+        if left <= zone.width * ticks_per_step and left < room * ticks_per_step {
+          expect picked.any(((_, stay)) => {
+            stay.zone == zone and in_ticks(stay.span.start) <= time <= in_ticks(stay.span.end)
+          })
+        }
+      }
+    }
+  }
 }

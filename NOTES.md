@@ -25,6 +25,8 @@ None.
 12. Two visits with a change of program between them are never merged.
 13. No stay joins a visit that started by a run's last sample to one that starts after that sample.
 14. When a run exits with 0, no log and no file of filters had a zero byte.
+15. If a joint is in a zone with less than N of room while program P runs, the filter
+    `(program = P or changes > 0) and margin < N` picks the stay that has that moment, whatever `--merge` is.
 
 ## Other rules
 - An event's `margin` is the room that the joint has left at that moment, and not how close it came

@@ -109,29 +109,24 @@ Filters pick whole stays, after merging, and can test these fields. A stay has n
 | `duration` | `end` minus `start`, rounded up to a whole microsecond |
 | `visits` | How many visits were merged |
 | `open` | `"start"`, `"end"`, `"both"` or `"none"`: whether the stay includes the log's first sample, its last, both or neither. An open stay may have been longer, or closer, than the log shows |
+| `changes` | How many changes of program are later than `start` and no later than `end`. It isn't printed, and events don't have it |
 
 A log's rows are in order of `end`, then of joint, then limit, warning and flip, then lower and upper.
 Each is printed as soon as no later sample could change it or put a row ahead of it, so memory doesn't
 grow with the log. A stay that a change of program has ended doesn't wait for `--merge` to run out.
 
 ### Signing off one program
-In a log of many programs, add the program to each filter, as in `program = "weld" and margin < 2000`.
-A visit that starts after `weld`'s last sample can't hide an earlier one, however large `--merge` is.
+In a log of many programs, add `(program = "weld" or changes > 0)` to each filter, as in
 
-**That isn't enough if a joint is in a zone at the moment when `weld` starts or ends.** A visit is
-never cut in two, so its stay runs on across the change, until the joint leaves the zone. The stay has
-just one `program`, that of its worst moment, and if that's `park`, the filter above misses it. It then
-also misses any earlier visits of `weld`'s that were merged into that stay. This can happen even if
-`weld`'s last sample is clear of the zone, when `park`'s first is in it.
+    (program = "weld" or changes > 0) and margin < 2000
 
-To catch those, add a filter without `program` for the time of each change to or from `weld`. For a
-change at 400000, that's
+That picks every stay in which a joint had less than 2000 of room while `weld` ran, whatever `--merge` is.
+`program = "weld"` alone isn't enough. A visit is never cut in two, so its stay can run across a change,
+and it has just one `program`, that of its worst moment.
 
-    start < 400000 and end >= 400000 and margin < 2000
-
-If it picks a row, that margin may be either program's. Cut `weld`'s samples out into a log of their
-own, with the sample after them, and run that without `program` in the filters to see how close `weld`
-came.
+**A row that runs across a change may be another program's,** even at a change between two other
+programs. To see how close a run of `weld` came, cut its samples out into a log of their own, with the
+sample after them, and run that with just `margin < 2000`.
 
 ## What's proved, and what's tested
 The proofs start from what the libraries read from the three files, and end at the cells of a row.

@@ -486,7 +486,7 @@ test "a filter that needs a direction stops the run at that stay" with scenarios
       stdout: stays_header + example_stays[0],
       stderr: "limit-events: saved:1: this filter can't decide the warning stay of joint 4 at time "
         + "200000 in log.csv: it lacks the field \"direction\" (stays have time, joint, kind, side, "
-        + "margin, program, line, start, end, duration, visits, open)\n",
+        + "margin, program, line, start, end, duration, visits, open, changes)\n",
     }
   })
 }

@@ -27,6 +27,7 @@ type StayField =
   | duration
   | visits
   | open
+  | changes
 
 pub fn Record.mode(self) -> Mode {
   match self {
@@ -61,7 +62,7 @@ pub spec fn is_field(mode: Mode, name: filters.Name) -> Bool {
   name.levels_up == 0 and match name.text {
     "time" | "joint" | "kind" | "side" | "margin" | "program" | "line" => true
     "direction" => mode is :events
-    "start" | "end" | "duration" | "visits" | "open" => mode is :stays
+    "start" | "end" | "duration" | "visits" | "open" | "changes" => mode is :stays
     else => false
   }
 }
@@ -111,6 +112,7 @@ spec fn is_stay_value(stay: Stay, name: Str, value: Value) -> Bool {
     ("open", :text("end")) => stay.open is :end
     ("open", :text("both")) => stay.open is :both
     ("open", :text("none")) => stay.open is :neither
+    ("changes", :int(number)) => number == stay.changes
     else => false
   }
 }
@@ -203,6 +205,7 @@ fn stay_field(stay: Stay, name: filters.Name) -> Value? {
     }
     :visits => :int(stay.visits)
     :open => :text(stay.open.word)
+    :changes => :int(stay.changes)
   }
 }
 

@@ -377,6 +377,7 @@ const usual_stay = Stay {
     margin: -7,
   },
   visits: 3,
+  changes: 2,
   open: :neither,
   program: "weld_door",
   line: 12,
@@ -389,7 +390,7 @@ test "every field of a stay can be tested, and its times are compared exactly" {
   filter = each(
     `joint = 4 and kind = "warning" and side = "upper" and margin = -7`,
     `program = "weld_door" and line = 12`,
-    `duration = 1668 and visits = 3 and open = "none"`,
+    `duration = 1668 and visits = 3 and open = "none" and changes = 2`,
     "time = 1000.5 and end = 2000.75",
     "start > 333.{"3".repeat(30)} and start < 333.{"3".repeat(29)}4",
   )
@@ -406,7 +407,7 @@ test "a duration that's too long for an Int is compared exactly" {
 test "stays and events lack each other's own fields" {
   expect stay_outcome(`direction = "enter"`) == "line 1 lacks direction"
   expect stay_outcome(`direction = "enter" or joint = 4`) == "picked"
-  name = each("start", "end", "duration", "visits", "open")
+  name = each("start", "end", "duration", "visits", "open", "changes")
   expect outcome("{name} = \"no\"") == "line 1 lacks {name}"
 }
 

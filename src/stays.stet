@@ -25,6 +25,7 @@ pub data Stay {
   side: Side,
   span: Span,
   visits: Int,
+  changes: Int,  // of program, later than the start and no later than the end
   open: Open,
   program: Text?,
   line: Int?,
@@ -48,6 +49,7 @@ fn Stay.new(zone: Zone, visit: Span, from: Sample, to: Sample) -> Stay {
     side: zone.side_at(from.angles[zone.joint - 1]),
     span: visit,
     visits: 1,
+    changes: 0,
     open: if is_first { :start } else { :neither },
     program: running.program,
     line: running.line,
@@ -214,7 +216,6 @@ type Watch {
   zone: Zone,
   merge: Merge,
   pending: Stay?,
-  has_changed: Bool,  // whether the program has changed since the pending stay began
   steps: ProofOnly<List<Step>>,
   finished: ProofOnly<List<Span>>,  // of the stays that `advance` has returned
 }
@@ -231,8 +232,9 @@ type Watch {
   claim if @pending is some(stay) {
     is_real(@zone, stay.span, @steps)
       and starts_in_one_run(@zone, stay.span, @steps)
-      and @has_changed == has_change(@steps, stay.span.start.whole, latest(@steps))
-      and (not @has_changed or stay.span.end.is_at(latest(@steps)))
+      and stay.changes >= 0
+      and (stay.changes > 0) == has_change(@steps, stay.span.start.whole, latest(@steps))
+      and (stay.changes == 0 or stay.span.end.is_at(latest(@steps)))
       and not is_due(stay.span, @steps, @merge)
   }
   claim if @pending is some(stay) {
@@ -271,7 +273,6 @@ fn Watch.new(zone: Zone, merge: Merge, first: Sample) -> Watch {
     zone,
     merge,
     pending: visit.map(span => Stay.new(zone, span, first, first)),
-    has_changed: false,
     steps: proof_only([Step { from: first, to: first }]),
     finished: proof_only([]),
   }
@@ -346,14 +347,14 @@ fn Watch.advance(edit self, from: Sample, to: Sample, is_change: Bool) -> List<S
       }
 
       @pending = Stay.new(@zone, visit, from, to)
-      @has_changed = false
     }
   }
 
-  if @pending is some(stay) {
+  if edit @pending is some(stay) {
+    if is_change and stay.span.start.whole < to.time <= stay.span.end.whole { stay.changes += 1 }
+
     // A change never cuts a visit in two, but the stay is final as soon as the joint is out.
-    if is_change and stay.span.start.whole < to.time { @has_changed = true }
-    if is_final(stay.span.end, to.time, if @has_changed { 0 } else { @merge }) {
+    if is_final(stay.span.end, to.time, if is_change or stay.changes > 0 { 0 } else { @merge }) {
       finished.push(stay)
       @pending = none
     }

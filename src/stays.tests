@@ -280,6 +280,8 @@ test "the stays are those that a slow walk along the path finds" (
     }
 
     expect stay.duration() == (modeled.end - modeled.start).ceil_div(ticks_per_step)
+    expect stay.changes
+      == changes_in(samples).count(((_, change)) => modeled.start < change <= modeled.end)
     expect (stay.open is :start | :both) == (modeled.start == times.first())
     expect (stay.open is :end | :both) == (modeled.end == times.last())
 

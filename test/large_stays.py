@@ -33,7 +33,7 @@ with open("arm.json", "w") as file:
     arm = {f"j{n}": dict(zip(["min", "max", "margin"], each)) for n, each in enumerate(limits, 1)}
     json.dump({**arm, "flip_band": FLIP_BAND}, file)
 with open("filters", "w") as file:
-    file.write("joint != 2\nduration > 4000\n")
+    file.write("joint != 2\nduration > 4000\nchanges = 1\n")
 with open("log.csv", "w") as file:
     file.write("time,j1,j2,j3,j4,j5,j6,program,line\n")
     csv.writer(file).writerows([t, *angles, program, line] for t, angles, program, line in samples)
@@ -95,7 +95,8 @@ for merge in [0, 4000, 3_600_000_000]:
             (start, first_angle, _), (end, _, _) = stay[0][0], stay[-1][-1]
             margin, time, index = min((room(a), t, i) for visit in stay for t, a, i in visit)
             duration = math.ceil(end - start)
-            if joint == 2 and duration <= 4000:
+            crossed = bisect.bisect_right(changes, end) - bisect.bisect_right(changes, start)
+            if joint == 2 and duration <= 4000 and crossed != 1:
                 continue
             t0, a0, program, line = samples[index]
             t1, a1, _, _ = samples[min(index + 1, SAMPLES - 1)]

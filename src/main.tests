@@ -798,3 +798,16 @@ test "a stay's changes include one at its end, but not one at its start" with sc
     }
   })
 }
+
+test "a log with no samples is refused, though one sample is enough" with scenarios {
+  log = columns + "0,0,0,0,176000,50000,0,weld,1\n"
+  with_tool(() => {
+    write_file("b.csv", columns + "\n")
+    expect run_stays("true", log, "log.csv b.csv log.csv") == refusal(
+      "b.csv:2: the log has no samples",
+      stays_header + "log.csv,0,4,warning,upper,9000,weld,1,0,0,0,1,both,0,0,0,176000,50000,0\n",
+    )
+    expect run_example_arm("true", log) == CommandResult { stdout: header }
+    expect run_example_arm("true", columns) == refusal("log.csv:1: the log has no samples", header)
+  })
+}

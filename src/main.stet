@@ -109,6 +109,9 @@ fn scan_log(log: cli.FileOrDash, search: Search, saved: [Saved], filters: cli.Fi
     fails Failure(:undecided(message)) and message.ends_with("{undecided.obstacle}")
   }
 
+  // A log only passes if there was a sample to scan.
+  claim if succeeds { logs.Reader.add_line returned some(_) }
+
   // The stays that are left are printed at the log's end, and never if the log is refused.
   claim if succeeds and Finder.new called { Finder.finish.calls.size == 1 }
   claim after Finder.finish(_) returned left { print_picked(records: left.records()) called }

@@ -24,7 +24,7 @@ None.
 11. Memory doesn't grow with a log's length.
 12. Two visits with a change of program between them are never merged.
 13. No stay joins a visit that started by a run's last sample to one that starts after that sample.
-14. When a run exits with 0, no log and no file of filters had a zero byte.
+14. When a run exits with 0, every log had a sample, and no log or file of filters had a zero byte.
 15. If a joint is in a zone with less than N of room while program P runs, the filter
     `(program = P or changes > 0) and margin < N` picks the stay that has that moment, whatever `--merge` is.
 

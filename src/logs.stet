@@ -30,7 +30,7 @@ pub unique type Reader { rows: csv.LineReader, last_time: Int? = none }
   claim @rows.is_strict()
 
 pub fn Reader.new() -> Reader {
-  claim not result.rows.is_mid_row()
+  claim not result.rows.is_mid_row() and not result.has_sample()
 
   Reader { rows: csv.named_line_reader_with(csv.Options { max_row_bytes }) }
 }
@@ -45,6 +45,9 @@ pub fn Reader.add_line(edit self, line: [u8]) -> Sample? {
   }
 
   claim if succeeds { not line.has(0) }
+  claim if succeeds {
+    @has_sample() == ((old self).has_sample() or result is not none)
+  }
 
   had_header = @has_header()
   has_ending = line.ends_with("\n")
@@ -73,10 +76,17 @@ pub fn Reader.add_line(edit self, line: [u8]) -> Sample? {
   }
 }
 
-// Fails if the log is empty.
+// Fails if the log has no samples.
 pub fn Reader.finish(self) {
+  claim succeeds == (@has_header() and @has_sample())
+
   if not @has_header() { fail Damage { line: 1, message: "there's no header row" } }
+  if not @has_sample() {
+    fail Damage { line: @rows.line, message: "the log has no samples" }
+  }
 }
+
+fn Reader.has_sample(self) -> Bool { @last_time is not none }
 
 fn Reader.has_header(self) -> Bool { not @rows.names.is_empty() }
 

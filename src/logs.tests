@@ -23,8 +23,9 @@ test "a sample needn't have a program" {
     == [Sample { time: 0, angles: [1, 2, 3, 4, 5, 6], program: none, line: none }]
 }
 
-test "a log needs a whole header, even if it has no samples" {
-  expect read_all(header).is_empty()
+test "a log needs a whole header and a sample" {
+  expect damage(header) == "1: the log has no samples"
+  expect damage("\n{header}\n\n") == "4: the log has no samples"
   expect damage("") == "1: there's no header row"
   expect damage("time,j1,j2,j3,j4,j6,program,line\n") == "1: the header has no column named j5"
   expect damage("0,1,2,3,4,5,6,a,7\n") == "1: the header has no column named time"
@@ -82,5 +83,9 @@ test "each line is a sample of its own, up to the first that's refused" (
     expect sample?.time == if index == 0 { none } else { index }
   }
 
-  reader.finish()
+  if notes.any(note => note is not none) {
+    reader.finish()
+  } else {
+    expect reader.finish() fails Damage { line: notes.size + 1, message: "the log has no samples" }
+  }
 }

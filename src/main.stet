@@ -109,11 +109,10 @@ fn scan_log(log: cli.FileOrDash, search: Search, saved: [Saved], filters: cli.Fi
     fails Failure(:undecided(message)) and message.ends_with("{undecided.obstacle}")
   }
 
-  // A log only passes if there was a sample to scan.
-  claim if succeeds { logs.Reader.add_line returned some(_) }
+  // A log only passes if it had a sample, since there's no finder to finish without one.
+  claim if succeeds { Finder.finish.calls.size == 1 }
 
   // The stays that are left are printed at the log's end, and never if the log is refused.
-  claim if succeeds and Finder.new called { Finder.finish.calls.size == 1 }
   claim after Finder.finish(_) returned left { print_picked(records: left.records()) called }
   claim before Finder.finish(_) { each_line returned _ and logs.Reader.finish returned _ }
 
@@ -148,9 +147,8 @@ fn scan_log(log: cli.FileOrDash, search: Search, saved: [Saved], filters: cli.Fi
   })
 
   reader.finish()
-  if finder is some(started) {
-    print_picked(started.finish().records(), saved, filters, log)
-  }
+  started = finder else panic("the reader refuses a log with no samples")
+  print_picked(started.finish().records(), saved, filters, log)
 }
 
 fn run(options: Options) {

@@ -232,7 +232,8 @@ test "a log that's cut anywhere gives only the whole log's events, and is refuse
     for size in 0..log.size {
       outcome = run_command("-a arm.json -f all -", input: log[..size])
       expect whole.stdout.starts_with(outcome.stdout)
-      expect outcome.exit_code == if log[..size].ends_with("\n") { 0 } else { 2 }
+      is_whole = log[..size].ends_with("\n") and log[..size].lines().size > 1
+      expect outcome.exit_code == if is_whole { 0 } else { 2 }
     }
   })
 }
@@ -405,7 +406,7 @@ test "a stay says how close a joint came, where, and for how long" with scenario
   with_tool(() => {
     expect run_stays("true", example_log, "{merge}log.csv")
       == CommandResult { stdout: stays_header + example_stays.join("") }
-    expect run_stays("true", columns) == CommandResult { stdout: stays_header }
+    expect run_stays("true", columns) == refusal("log.csv:1: the log has no samples", stays_header)
   })
 }
 

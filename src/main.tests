@@ -812,3 +812,14 @@ test "a log with no samples is refused, though one sample is enough" with scenar
     expect run_example_arm("true", columns) == refusal("log.csv:1: the log has no samples", header)
   })
 }
+
+test "lone CRs between two stray quotes can't hide a row" with scenarios {
+  log = columns
+    + "0,0,0,0,0,50000,0,\"weld,1\r"
+    + "10000,0,0,0,190000,50000,0,weld,2\r"
+    + "20000,0,0,0,0,50000,0,weld\",3\n"
+  with_tool(() => {
+    expect run_stays(`kind = "limit"`, log)
+      == refusal("log.csv:2: a CR isn't followed by an LF", stays_header)
+  })
+}

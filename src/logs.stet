@@ -46,6 +46,10 @@ pub fn Reader.add_line(edit self, line: [u8]) -> Sample? {
 
   claim if succeeds { not line.has(0) }
   claim if succeeds {
+    every at, byte in line { byte != '\r' or line.get(at + 1) == '\n' }
+  }
+
+  claim if succeeds {
     @has_sample() == ((old self).has_sample() or result is not none)
   }
 

@@ -823,3 +823,17 @@ test "lone CRs between two stray quotes can't hide a row" with scenarios {
       == refusal("log.csv:2: a CR isn't followed by an LF", stays_header)
   })
 }
+
+test "a log is refused at a lone CR, wherever it is" with scenarios {
+  with_tool(() => {
+    for at in 0..=noted_log.size {
+      if noted_log.get(at) == '\n' { continue }
+      (before, line) = lines_before(noted_log, at)
+      log = concat([noted_log.bytes[..at], "\r", noted_log.bytes[at..]])
+      expect run_filters("true", "-", log) == refusal(
+        "-:{line}: a CR isn't followed by an LF",
+        run_filters("true", "-", before).stdout,
+      )
+    }
+  })
+}

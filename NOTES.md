@@ -24,7 +24,8 @@ None.
 11. Memory doesn't grow with a log's length.
 12. Two visits with a change of program between them are never merged.
 13. No stay joins a visit that started by a run's last sample to one that starts after that sample.
-14. When a run exits with 0, every log had a sample, and no log or file of filters had a zero byte.
+14. When a run exits with 0, every log had a sample, and none had a zero byte or a lone CR. The file of
+    filters had no zero byte either.
 15. If a joint is in a zone with less than N of room while program P runs, the filter
     `(program = P or changes > 0) and margin < N` picks the stay that has that moment, whatever `--merge` is.
 
@@ -56,8 +57,8 @@ None.
 - `4.0` is joint 4, and `4.5` is refused. Inside `a.any(…)`, `^joint` is the event's field and has its
   values checked. A plain `joint` there, or `a.joint`, isn't the event's.
 - A file with no filters picks nothing.
-- The files have the formats in README.md. Lines end in LF or CR LF. A log or a file of filters whose
-  lines end in CR alone is refused, but a CR alone inside a quoted cell is part of that cell.
+- The files have the formats in README.md. Lines end in LF or CR LF. A file of filters whose lines
+  end in CR alone is refused, as a log is.
 - A log whose last line has no line ending is refused, since `17` may be the start of `171000`. One
   that's cut at the end of a line can't be told from a whole one.
 - A line that ends inside a quoted cell is refused, even in the header or an ignored column. Events

@@ -29,7 +29,8 @@ one of each file.
 - **A log** is CSV, with the columns `time`, `j1` to `j6`, `program` and `line`, in any order. Other
   columns are ignored. Times have to increase. `program` and `line` may be blank. Every line needs
   its line ending, even the last, or the log is refused as cut short. A row is one line, so a line
-  that ends inside a quoted cell is refused too. So is a log with no samples, though one is enough.
+  that ends inside a quoted cell is refused too, and so is a CR that isn't followed by LF, even in
+  quotes. A log needs at least one sample, and blank lines aren't samples.
 - **The filters** are one to a line, and a line that begins with `#` is a comment. They can use
   `= != < <= > >=`, `in (…)`, `contains`, `starts_with`, `like`, `and`, `or`, `not` and parentheses.
   `contains`, `starts_with` and `like` ignore ASCII case. The filter `true` picks every event.

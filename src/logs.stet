@@ -58,6 +58,12 @@ pub fn Reader.add_line(edit self, line: [u8]) -> Sample? {
   match @rows.add_line(line) {
     // A power cut can leave a block of zeros that runs from a cell of one row into a later row's.
     _ if line.has(0) => fail Damage { line: @rows.line, message: "this line has a zero byte" }
+
+    // CSV allows one in quotes, but then two stray quotes would hide rows that end in CR alone.
+    _ if line.find('\r') is some(at) and line[at..] != "\r\n" => fail Damage {
+      line: @rows.line,
+      message: "a CR isn't followed by an LF",
+    }
     :invalid(kind) => fail Damage { line: @rows.error_line(), message: "{kind.message()}" }
 
     // CSV lets a quoted cell run on, but then two stray quotes would hide the rows between them.

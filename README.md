@@ -150,9 +150,11 @@ Proved of the stays, for any arm, any samples and any `--merge`, once a log has 
   zone are more than `--merge` apart, or the later starts after the last sample of the run in which the
   earlier began. They never touch, so no visit is cut in two.
 - Two visits with a change of program between them are never merged, and nor is one that started by a
-  run's last sample with one that starts after it. A stay can still run across a
-  change, so this doesn't mean that a filter on `program` finds
-  [all of that program's close calls](#signing-off-one-program).
+  run's last sample with one that starts after it.
+- A stay's `changes` is the count in the table above. If it's 0, the stay's `program` is the one that ran
+  at each of its moments. So the stay of any close call has the values that
+  [the filter for one program](#signing-off-one-program) asks for. That the filter then picks it is only
+  tested.
 - No moment of a stay has less room than its `margin`, even after merging. The joint really had that
   room at its `time`, and at no earlier moment of the stay.
 - The stays are in the order above.
@@ -180,6 +182,9 @@ Proved of the filters:
 Proved of the command:
 - A line of a log that's accepted is never carried over into the next one's row, and a sample's row is
   just its own line. That only the header and blank lines give no sample is only tested.
+- A log is refused if it has no samples. No line of a log is accepted that has a zero byte, or a CR that
+  isn't followed by LF, and no file of filters that has a zero byte. The messages, and the lines that
+  they name, are only tested.
 - Each sample that's read is scanned, in one pass over its log, and the filters are asked about each
   event or stay. It's printed if they pick it, just once, and only then. A refused log's unfinished
   stays aren't printed.
@@ -191,7 +196,7 @@ Proved of the command:
   without a failure. That the reading goes on to a log's last line is only tested.
 
 Only tested:
-- Reading the three files: which ones are refused, and that each line, column, limit and filter is
+- Reading the three files: which others are refused, and that each line, column, limit and filter is
   read as it's written. That includes refusing a log that's cut off in the middle of a line, the
   message for a quote that isn't closed, and refusing a filter's number with over 30 places.
 - What the `filters` library's tests, `and`, `or` and `not` mean, and that a reason is always found for
@@ -200,7 +205,8 @@ Only tested:
 - The six angles of a row, which are worked out in floats.
 - That a stay is no longer than it should be: it starts with its first visit, ends with its last, and
   has no gap longer than `--merge`.
-- Working out a stay's `duration`, `side`, `visits`, `open`, `program` and `line`.
+- Working out a stay's `duration`, `side`, `visits`, `open` and `line`, and the `program` of one that runs
+  across a change.
 - That a stay which ran across a change goes to the filters as soon as the order of rows allows.
 - Which options and values of `--merge` are refused, and that the exit code is then 2.
 - Writing a row's times, duration, program and log name, quoting its cells and putting them under the
@@ -211,4 +217,4 @@ Only tested:
 Measured by hand: that memory doesn't grow with a log's length.
 
 Checked as it runs: that each sample is later than the one before. The log's reader refuses one that
-isn't, and the scanner checks again.
+isn't, and the scanner checks again. The command also checks again that a log had a sample.

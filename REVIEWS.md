@@ -1,4 +1,6 @@
 # Reviews
+The owner has answered these two reviews. The slow case and questions 1, 3, 8 and 9 have been mended, and
+the other questions stay as the program has them.
 
 ## 2027-01-07, of da347c1
 No event or stay broke a rule in SPEC.md or NOTES.md. There's one bug, of speed. **The first two questions

@@ -2,7 +2,7 @@
 part proofs/stays
 
 import ./arm { Arm, Joint, Kind, Side }
-import ./crossing { line_meets }
+import ./crossing { Point, line_meets }
 import ./events { Sample, pose_at, running_at }
 import ./instant { Fraction, Instant, in_order }
 import ./pose { Pose }
@@ -62,6 +62,8 @@ fn Stay.extend(edit self, visit: Span, from: Sample, to: Sample) {
   claim @zone == old @zone and @span.start == old @span.start and @span.end == visit.end
   claim @span.margin == min(old @span.margin, visit.margin)
   claim @span.time == if visit.margin < old @span.margin { visit.time } else { old @span.time }
+  claim @changes == old @changes
+  claim @program == old @program or @program == running_at(visit.time, from, to).program
 
   if not @zone.has(from.angles[@zone.joint - 1]) { @visits += 1 }
   @span.end = visit.end
@@ -162,6 +164,40 @@ spec fn has_change(steps: [Step], after: Int, until: Int) -> Bool {
   }
 }
 
+// Whether the stay has counted each change of program after its start, up to `until`, and if there
+// was none, whether its own program ran all that time.
+spec fn is_labeled(stay: Stay, until: Int, steps: [Step]) -> Bool {
+  opaque
+  stay.changes == count_changes(steps, stay.span.start.whole, until)
+    and (stay.changes > 0 or ran_alone(stay.program, stay.span.start, until, steps))
+}
+
+spec fn count_changes(steps: [Step], after: Int, until: Int) -> Int {
+  opaque
+  steps.count(step => step.from.program != step.to.program and after < step.to.time <= until)
+}
+
+spec fn ran_alone(program: Text?, start: Instant, until: Int, steps: [Step]) -> Bool {
+  opaque
+  every step in steps {
+    (if start.whole < step.to.time and step.from.time <= until { step.from.program == program })
+      and if start.ceiling() <= step.to.time <= until { step.to.program == program }
+  }
+}
+
+// Whether `program = P or changes > 0` is true of the stay, for each P that ran at one of its
+// moments.
+spec fn hides_no_program(stay: Stay, steps: [Step]) -> Bool {
+  opaque
+  every step in steps {
+    every share: Share {
+      (from, to) = (step.from.point(stay.zone.joint), step.to.point(stay.zone.joint))
+      running = if share.part < share.total { step.from.program } else { step.to.program }
+      if stay.span.covers(share.time(from, to)) { stay.program == running or stay.changes > 0 }
+    }
+  }
+}
+
 // Whether no visit but the span's first starts after the last sample of the run in which it began.
 // From that sample on, each one in the span finds the joint in the zone, and from the change on,
 // not just arriving.
@@ -232,9 +268,7 @@ type Watch {
   claim if @pending is some(stay) {
     is_real(@zone, stay.span, @steps)
       and starts_in_one_run(@zone, stay.span, @steps)
-      and stay.changes >= 0
-      and (stay.changes > 0) == has_change(@steps, stay.span.start.whole, latest(@steps))
-      and (stay.changes == 0 or stay.span.end.is_at(latest(@steps)))
+      and is_current(stay, @steps)
       and not is_due(stay.span, @steps, @merge)
   }
   claim if @pending is some(stay) {
@@ -257,6 +291,20 @@ spec fn is_pending(zone: Zone, merge: Merge, pending: Stay?, last: Sample) -> Bo
     and stay.span.start.whole <= stay.span.end.whole
     and not is_final(stay.span.end, last.time, merge)
     and if is_inside { stay.span.end.is_at(last.time) } else { stay.span.end.whole < last.time }
+}
+
+// Whether a pending stay's changes and program are up to date. Once the program has changed, the
+// stay only goes on while the joint is in the zone.
+spec fn is_current(stay: Stay, steps: [Step]) -> Bool {
+  is_labeled(stay, latest(steps), steps)
+    and stay.span.start.ceiling() <= latest(steps)
+    and stay.span.start.whole <= stay.span.end.whole <= latest(steps)
+    and (stay.changes > 0) == has_change(steps, stay.span.start.whole, latest(steps))
+    and if stay.changes > 0 {
+      stay.span.end.is_at(latest(steps))
+    } else {
+      steps.last() is some(step) and stay.program == step.to.program
+    }
 }
 
 // Whether a stay of this zone that isn't final at `now` could end at `end`.
@@ -291,6 +339,8 @@ fn Watch.advance(edit self, from: Sample, to: Sample, is_change: Bool) -> List<S
       and every span in old @finished { span.end.is_before(stay.span.end) }
   }
 
+  claim every stay in result { is_closed(stay, @steps) }
+
   // No stay ends any sooner than was known.
   claim every stay in result { may_end_at(old @pending, from.time, stay.span.end) }
   claim if @pending is some(stay) { may_end_at(old @pending, from.time, stay.span.end) }
@@ -323,6 +373,7 @@ fn Watch.advance(edit self, from: Sample, to: Sample, is_change: Bool) -> List<S
     stays_settled(@zone, span, @steps, step, @merge)
   }
 
+  spec earlier = @pending
   var finished = List<Stay>()
   if visit_in(@zone, from, to) is some(visit) {
     starts_after_run = is_change and not @zone.has(from.angles[@zone.joint - 1])
@@ -343,6 +394,7 @@ fn Watch.advance(edit self, from: Sample, to: Sample, is_change: Bool) -> List<S
 
       if @pending.take() is some(stay) {
         proof apart_is_settled(@zone, stay.span, visit, steps, @merge)
+        proof closed_at_end(stay, @steps, step)
         finished.push(stay)
       }
 
@@ -352,6 +404,7 @@ fn Watch.advance(edit self, from: Sample, to: Sample, is_change: Bool) -> List<S
 
   if edit @pending is some(stay) {
     if is_change and stay.span.start.whole < to.time <= stay.span.end.whole { stay.changes += 1 }
+    proof label_follows(earlier, stay, @steps, step)
 
     // A change never cuts a visit in two, but the stay is final as soon as the joint is out.
     if is_final(stay.span.end, to.time, if is_change or stay.changes > 0 { 0 } else { @merge }) {
@@ -370,7 +423,9 @@ fn visit_in(zone: Zone, from: Sample, to: Sample) -> Span? {
   proved require from.time < to.time or from == to
   claim covers_all(zone, if result is some(span) { [span] } else { [] }, [Step { from, to }])
   claim if result is some(span) { is_real(zone, span, [Step { from, to }]) }
-  claim if result is some(span) { span.start.whole <= span.end.whole }
+  claim if result is some(span) {
+    span.start.whole <= span.time.whole <= span.end.whole and span.start.ceiling() <= to.time
+  }
 
   zone.visit(from.point(zone.joint), to.point(zone.joint))
 }
@@ -382,7 +437,15 @@ fn Watch.holds_up(self, stay: Stay) -> Bool {
 
 // Returns the stay that's left when the log ends with the sample `last`.
 fn Watch.finish(self, last: Sample) -> Stay? {
+  claim (result is none) == (@pending is none)
+  claim if result is some(stay) {
+    stay.zone == @zone
+      and @pending?.span == stay.span
+      and is_labeled(stay, stay.span.end.whole, @steps)
+  }
+
   stay = try @pending
+  proof labeled_to_end(stay, @steps)
   if not @zone.has(last.angles[@zone.joint - 1]) { return stay }
   Stay { ..stay, open: if stay.open is :start { :both } else { :end } }
 }
@@ -425,6 +488,12 @@ pub type Tracker {
       and every watch in @watches { not watch.holds_up(stay) }
   }
   claim every stay in @held { not is_due(stay.span, @steps, @merge) }
+  claim is_timely(@steps) and every stay in @reported + @held { is_closed(stay, @steps) }
+
+// Whether a stay is over by the latest sample, with its changes and its program right.
+spec fn is_closed(stay: Stay, steps: [Step]) -> Bool {
+  stay.span.end.whole < latest(steps) and is_labeled(stay, stay.span.end.whole, steps)
+}
 
 spec fn has_stay(stays: [Stay], zone: Zone, span: Span) -> Bool {
   any stay in stays { stay.zone == zone and stay.span == span }
@@ -478,6 +547,12 @@ pub fn Tracker.advance(edit self, next: Sample) -> List<Stay> {
     is_settled(stay.span, @steps, @merge) and not is_due(stay.span, old @steps, @merge)
   }
 
+  prove every stay in @reported + @held {
+    is_closed(stay, @steps + [Step { from: @last, to: next }])
+  } by {
+    stays_closed(stay, @steps, Step { from: @last, to: next })
+  }
+
   is_change = next.program != @last.program
   var finished = replace(edit @held, [])
   for at, edit watch in @watches {
@@ -505,6 +580,7 @@ pub fn Tracker.advance(edit self, next: Sample) -> List<Stay> {
     }
 
     invariant every stay in finished { not is_due(stay.span, @steps, @merge) }
+    invariant every stay in finished { is_closed(stay, @steps + [Step { from: @last, to: next }]) }
     invariant every earlier in @reported {
       every stay in finished { earlier.comes_before(stay) }
     }
@@ -565,6 +641,13 @@ pub fn Tracker.finish(self) -> List<Stay> {
 
   claim every stay in @reported + result { hides_nothing(stay.zone, stay.span, @steps) }
 
+  // A stay counts its changes of program, and one with none is of the program that ran all through
+  // it.
+  claim every stay in @reported + result {
+    stay.changes == count_changes(@steps, stay.span.start.whole, stay.span.end.whole)
+      and hides_no_program(stay, @steps)
+  }
+
   var left = copy @held
   for at, watch in @watches {
     invariant every done in @watches[..at] {
@@ -586,6 +669,7 @@ pub fn Tracker.finish(self) -> List<Stay> {
     }
 
     invariant has_no_ties(left)
+    invariant every stay in left { is_labeled(stay, stay.span.end.whole, @steps) }
 
     if watch.finish(@last) is some(stay) { left.push(stay) }
   }
@@ -611,6 +695,13 @@ pub fn Tracker.finish(self) -> List<Stay> {
     every span in watch.spans() { hides_nothing(watch.zone, span, @steps) }
   } by {
     nothing_is_hidden(watch.zone, watch.spans(), @steps, @merge)
+  }
+
+  prove every stay in all {
+    stay.changes == count_changes(@steps, stay.span.start.whole, stay.span.end.whole)
+      and hides_no_program(stay, @steps)
+  } by {
+    no_program_is_hidden(stay, @steps)
   }
 
   prove every a in @watches {

@@ -206,3 +206,131 @@ proof fn moment_is_accounted(
 proof fn share_no_moment(a: Span, b: Span, moment: Fraction, steps: [Step], merge: Merge) {
   claim if are_apart(a, b, steps, merge) { not (a.covers(moment) and b.covers(moment)) }
 }
+
+proof fn one_more_count(steps: [Step], step: Step, after: Int, until: Int) {
+  claim count_changes(steps + [step], after, until)
+    == count_changes(steps, after, until)
+      + Int(step.from.program != step.to.program and after < step.to.time <= until)
+}
+
+// No change is counted past the last, or before the first.
+proof fn same_count(steps: [Step], after: Int, until: Int, later: Int) {
+  require until <= later, not has_change(steps, max(after, until), later)
+  claim count_changes(steps, after, until) == count_changes(steps, after, later)
+}
+
+proof fn counts_any(steps: [Step], after: Int, until: Int) {
+  claim count_changes(steps, after, until) >= 0
+  claim (count_changes(steps, after, until) > 0) == has_change(steps, after, until)
+}
+
+proof fn stays_closed(stay: Stay, steps: [Step], step: Step) {
+  require is_closed(stay, steps), latest(steps) == step.from.time < step.to.time
+  claim is_closed(stay, steps + [step])
+
+  one_more_count(steps, step, stay.span.start.whole, stay.span.end.whole)
+}
+
+proof fn labeled_to_end(stay: Stay, steps: [Step]) {
+  require is_current(stay, steps)
+  claim is_labeled(stay, stay.span.end.whole, steps)
+
+  counts_any(steps, stay.span.start.whole, latest(steps))
+  if stay.changes == 0 {
+    counts_any(steps, stay.span.start.whole, stay.span.end.whole)
+  }
+}
+
+proof fn closed_at_end(stay: Stay, steps: [Step], step: Step) {
+  require is_current(stay, steps), stay.span.end.whole < latest(steps)
+  require latest(steps) == step.from.time < step.to.time
+  claim is_closed(stay, steps + [step])
+
+  labeled_to_end(stay, steps)
+  stays_closed(stay, steps, step)
+}
+
+// `stay` is a watch's stay after one more step, and either goes on from `earlier` or is new.
+proof fn label_follows(earlier: Stay?, stay: Stay, steps: [Step], step: Step) {
+  require is_timely(steps), steps.last()?.to == step.from, step.from.time < step.to.time
+
+  spec (start, end) = (stay.span.start, stay.span.end)
+  spec is_change = step.from.program != step.to.program
+  spec added = Int(is_change and start.whole < step.to.time <= end.whole)
+
+  require start.whole <= end.whole, start.ceiling() <= step.to.time
+  require end.whole < step.to.time or end.is_at(step.to.time)
+  require if step.from.time < start.ceiling() {
+    stay.changes == added
+      and (stay.program == step.from.program and start.whole < step.to.time
+        or stay.program == step.to.program and end.whole == step.to.time)
+  } else {
+    earlier is some(was)
+      and is_current(was, steps)
+      and was.span.start == start
+      and was.span.end.whole <= end.whole
+      and stay.changes == was.changes + added
+      and (stay.program == was.program
+        or stay.program == step.from.program
+        or stay.program == step.to.program and end.whole == step.to.time)
+  }
+
+  claim if end.whole < step.to.time { is_closed(stay, steps + [step]) }
+  claim if end.whole == step.to.time or not (is_change or stay.changes > 0) {
+    is_current(stay, steps + [step])
+  }
+
+  one_more_count(steps, step, start.whole, end.whole)
+  one_more_count(steps, step, start.whole, step.to.time)
+  counts_any(steps, start.whole, step.from.time)
+  counts_any(steps, start.whole, end.whole)
+  counts_any(steps, start.whole, step.to.time)
+  same_count(steps, start.whole, step.from.time, step.to.time)
+  if step.from.time <= end.whole { same_count(steps, start.whole, step.from.time, end.whole) }
+}
+
+proof fn no_program_is_hidden(stay: Stay, steps: [Step]) {
+  require is_labeled(stay, stay.span.end.whole, steps), is_timely(steps)
+  claim stay.changes == count_changes(steps, stay.span.start.whole, stay.span.end.whole)
+  claim hides_no_program(stay, steps)
+
+  prove every step in steps {
+    every share: Share {
+      (from, to) = (step.from.point(stay.zone.joint), step.to.point(stay.zone.joint))
+      running = if share.part < share.total { step.from.program } else { step.to.program }
+      if stay.span.covers(share.time(from, to)) { stay.program == running or stay.changes > 0 }
+    }
+  } by {
+    meets_step(stay.span, step.from.point(stay.zone.joint), step.to.point(stay.zone.joint), share)
+  }
+}
+
+// Where a span has a moment between two samples, this is how its ends compare with their times.
+proof fn meets_step(span: Span, from: Point, to: Point, share: Share) {
+  require from.time <= to.time
+  claim if span.covers(share.time(from, to)) {
+    if share.part < share.total and from.time < to.time {
+      span.start.whole < to.time and from.time <= span.end.whole
+    } else {
+      span.start.ceiling() <= to.time <= span.end.whole
+    }
+  }
+
+  moment = share.time(from, to)
+  prove from.time * share.total <= moment.top <= to.time * share.total
+  prove (moment.top < to.time * share.total) == (share.part < share.total and from.time < to.time)
+  against_whole(span.start, moment, to.time)
+  against_whole(span.end, moment, from.time)
+  against_whole(span.end, moment, to.time)
+}
+
+proof fn against_whole(time: Instant, moment: Fraction, whole: Int) {
+  spec scaled = whole * moment.bottom
+  claim if time.exact().is_at_most(moment) and moment.top < scaled { time.whole < whole }
+  claim if time.exact().is_at_most(moment) and moment.top <= scaled { time.ceiling() <= whole }
+  claim if moment.is_at_most(time.exact()) and scaled <= moment.top { whole <= time.whole }
+
+  in_order(time.exact(), moment, Fraction { top: whole, bottom: 1 })
+  in_order(Fraction { top: whole, bottom: 1 }, moment, time.exact())
+  in_order(Fraction { top: whole, bottom: 1 }, time.exact(), moment)
+}

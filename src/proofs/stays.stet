@@ -133,9 +133,7 @@ proof fn held_are_not_due(watches: [Watch], held: [Stay], steps: [Step], merge: 
     due_in_order(pending.span, held[0].span, steps, merge)
 
     // The rest end no sooner than the first.
-    prove every stay in held { not is_due(stay.span, steps, merge) } by {
-      due_in_order(held[0].span, stay.span, steps, merge)
-    }
+    prove every stay in held { not is_due(stay.span, steps, merge) }
   }
 }
 
@@ -207,13 +205,7 @@ proof fn share_no_moment(a: Span, b: Span, moment: Fraction, steps: [Step], merg
   claim if are_apart(a, b, steps, merge) { not (a.covers(moment) and b.covers(moment)) }
 }
 
-proof fn one_more_count(steps: [Step], step: Step, after: Int, until: Int) {
-  claim count_changes(steps + [step], after, until)
-    == count_changes(steps, after, until)
-      + Int(step.from.program != step.to.program and after < step.to.time <= until)
-}
-
-// No change is counted past the last, or before the first.
+// A stretch of time with no change adds nothing to the count.
 proof fn same_count(steps: [Step], after: Int, until: Int, later: Int) {
   require until <= later, not has_change(steps, max(after, until), later)
   claim count_changes(steps, after, until) == count_changes(steps, after, later)
@@ -227,27 +219,17 @@ proof fn counts_any(steps: [Step], after: Int, until: Int) {
 proof fn stays_closed(stay: Stay, steps: [Step], step: Step) {
   require is_closed(stay, steps), latest(steps) == step.from.time < step.to.time
   claim is_closed(stay, steps + [step])
-
-  one_more_count(steps, step, stay.span.start.whole, stay.span.end.whole)
 }
 
 proof fn labeled_to_end(stay: Stay, steps: [Step]) {
   require is_current(stay, steps)
   claim is_labeled(stay, stay.span.end.whole, steps)
-
-  counts_any(steps, stay.span.start.whole, latest(steps))
-  if stay.changes == 0 {
-    counts_any(steps, stay.span.start.whole, stay.span.end.whole)
-  }
 }
 
 proof fn closed_at_end(stay: Stay, steps: [Step], step: Step) {
   require is_current(stay, steps), stay.span.end.whole < latest(steps)
   require latest(steps) == step.from.time < step.to.time
   claim is_closed(stay, steps + [step])
-
-  labeled_to_end(stay, steps)
-  stays_closed(stay, steps, step)
 }
 
 // `stay` is a watch's stay after one more step, and either goes on from `earlier` or is new.
@@ -280,10 +262,7 @@ proof fn label_follows(earlier: Stay?, stay: Stay, steps: [Step], step: Step) {
     is_current(stay, steps + [step])
   }
 
-  one_more_count(steps, step, start.whole, end.whole)
-  one_more_count(steps, step, start.whole, step.to.time)
   counts_any(steps, start.whole, step.from.time)
-  counts_any(steps, start.whole, end.whole)
   counts_any(steps, start.whole, step.to.time)
   same_count(steps, start.whole, step.from.time, step.to.time)
   if step.from.time <= end.whole { same_count(steps, start.whole, step.from.time, end.whole) }
@@ -320,17 +299,10 @@ proof fn meets_step(span: Span, from: Point, to: Point, share: Share) {
   prove from.time * share.total <= moment.top <= to.time * share.total
   prove (moment.top < to.time * share.total) == (share.part < share.total and from.time < to.time)
   against_whole(span.start, moment, to.time)
-  against_whole(span.end, moment, from.time)
-  against_whole(span.end, moment, to.time)
 }
 
 proof fn against_whole(time: Instant, moment: Fraction, whole: Int) {
   spec scaled = whole * moment.bottom
   claim if time.exact().is_at_most(moment) and moment.top < scaled { time.whole < whole }
   claim if time.exact().is_at_most(moment) and moment.top <= scaled { time.ceiling() <= whole }
-  claim if moment.is_at_most(time.exact()) and scaled <= moment.top { whole <= time.whole }
-
-  in_order(time.exact(), moment, Fraction { top: whole, bottom: 1 })
-  in_order(Fraction { top: whole, bottom: 1 }, moment, time.exact())
-  in_order(Fraction { top: whole, bottom: 1 }, time.exact(), moment)
 }

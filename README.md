@@ -138,7 +138,7 @@ compared.
 Proved of the events, for any arm and any samples:
 - An event's time lies between its two samples, and the straight line through them is exactly on the
   threshold then.
-- The events are exactly those that [NOTES.md](NOTES.md) describes. No `enter` or `leave` is missed,
+- The events are exactly those that this page and [NOTES.md](NOTES.md) describe. No `enter` or `leave` is missed,
   invented or reversed, even if a joint touches a limit, rests on it or starts on it.
 - No crossing in a log is reported twice, even when a sample sits exactly on the threshold.
 - A joint that wasn't past a threshold when the log began is never past it without an `enter` event.

@@ -107,8 +107,8 @@ pub spec fn was_past(threshold: Threshold, samples: [Sample]) -> Bool {
   if depth == 0 { was_past(threshold, samples[..samples.size - 1]) } else { depth > 0 }
 }
 
-// The event that a threshold makes between two samples, if any, by the rules in NOTES.md. `earlier`
-// has the log's samples before `start`.
+// The event that a threshold makes between two samples, if any, by the rules in README.md and
+// NOTES.md. `earlier` has the log's samples before `start`.
 pub spec fn due(threshold: Threshold, earlier: [Sample], start: Sample, end: Sample) -> Direction? {
   (from, to) = (depth_at(threshold, start), depth_at(threshold, end))
   starts_on_it = earlier.size == 0 and from == 0

@@ -1,7 +1,11 @@
 // These tests run the real main on a simulated machine.
 import server/scenarios { CommandResult, run_command, start_command, write_file }
 
-const arm_file = """
+// Joint 4 has its upper warning at 175000, and its upper limit at 185000.
+const example_arm: Str = embed "../example/arm.json"
+
+// Each joint has its upper warning at 165000, and its upper limit at 170000.
+const uniform_arm = """
   \{
     "j1": \{"min": -170000, "max": 170000, "margin": 5000},
     "j2": \{"min": -170000, "max": 170000, "margin": 5000},
@@ -15,28 +19,42 @@ const arm_file = """
 
 const columns = "time,j1,j2,j3,j4,j5,j6,program,line\n"
 
-const weld_log = columns
+const limit_then_flip_log = columns
   + "0,0,0,0,160000,10000,0,weld_door,10\n"
   + "4000,3000,0,0,175000,10000,0,weld_door,11\n"
   + "8000,3000,0,0,175000,-10000,0,park,1\n"
 
-const header = "log,time,joint,kind,side,direction,margin,program,line,j1,j2,j3,j4,j5,j6\n"
+const events_header = "log,time,joint,kind,side,direction,margin,program,line,j1,j2,j3,j4,j5,j6\n"
 
 const warning_row =
-  "a.csv,1333+1/3,4,warning,upper,enter,5000,weld_door,10,1000,0,0,165000,10000,0\n"
+  "log.csv,1333+1/3,4,warning,upper,enter,5000,weld_door,10,1000,0,0,165000,10000,0\n"
 
-const limit_row = "a.csv,2666+2/3,4,limit,upper,enter,0,weld_door,10,2000,0,0,170000,10000,0\n"
-const flip_row = "a.csv,5400,5,flip,upper,enter,3000,weld_door,11,3000,0,0,175000,3000,0\n"
+const limit_row = "log.csv,2666+2/3,4,limit,upper,enter,0,weld_door,10,2000,0,0,170000,10000,0\n"
+const flip_row = "log.csv,5400,5,flip,upper,enter,3000,weld_door,11,3000,0,0,175000,3000,0\n"
 
-// Runs a test's commands on a machine that starts with these files.
-fn with_tool(scene: fn()) {
-  files = [("arm.json", arm_file), ("all", "true"), ("a.csv", weld_log[..])]
-  scenarios.run(main, autostart: false, files: files.map(x => (x.0, x.1.bytes)), scene)
+// Runs a test's commands on a machine whose only file is arm.json.
+fn with_arm(arm: Str, scene: fn()) {
+  scenarios.run(main, autostart: false, files: [("arm.json", arm.bytes)], scene)
 }
 
-fn run_filters(filters: Str, logs: Str = "a.csv", input: [u8] = []) -> CommandResult {
+// Writes the files `saved` and log.csv afresh, and ends the command line with `args`.
+fn run_tool(filters: [u8], log: [u8], args: Str = "log.csv", input: [u8] = []) -> CommandResult {
   write_file("saved", filters)
-  run_command("--arm arm.json --filters saved {logs}", input: input)
+  write_file("log.csv", log)
+  run_command("--arm arm.json --filters saved {args}", input: input)
+}
+
+fn run_stays(filters: Str, log: Str, args: Str = "log.csv") -> CommandResult {
+  run_tool(filters, log, "--stays {args}")
+}
+
+// Gives the log as standard input.
+fn run_piped(filters: Str, log: [u8]) -> CommandResult { run_tool(filters, "", "-", input: log) }
+
+// For a test that writes its own command line. The file `all` has a filter that picks everything.
+fn write_valid_files() {
+  write_file("all", "true")
+  write_file("log.csv", limit_then_flip_log)
 }
 
 fn refusal(message: Str, stdout: Str = "") -> CommandResult {
@@ -44,28 +62,30 @@ fn refusal(message: Str, stdout: Str = "") -> CommandResult {
 }
 
 test "only the events that some filter picks are printed, and each just once" with scenarios {
-  with_tool(() => {
-    expect run_filters(`kind = "limit" and joint in (4, 6) and program starts_with "weld"`)
-      == CommandResult { stdout: header + limit_row }
-    expect run_filters("joint = 5\ntrue\njoint = 4")
-      == CommandResult { stdout: header + warning_row + limit_row + flip_row }
-    expect run_filters("joint = 1") == CommandResult { stdout: header }
+  with_arm(uniform_arm, () => {
+    expect run_tool(
+      `kind = "limit" and joint in (4, 6) and program starts_with "weld"`,
+      limit_then_flip_log,
+    ) == CommandResult { stdout: events_header + limit_row }
+    expect run_tool("joint = 5\ntrue\njoint = 4", limit_then_flip_log)
+      == CommandResult { stdout: events_header + warning_row + limit_row + flip_row }
+    expect run_tool("joint = 1", limit_then_flip_log) == CommandResult { stdout: events_header }
   })
 }
 
 // Between them, these events have every kind, side and direction. The last three are jogged by
 // hand.
-const varied_log = columns
+const every_kind_log = columns
   + "0,-171000,0,0,0,10000,0,weld,7\n"
   + "1000,-161000,0,0,0,10000,0,,\n"
   + "2000,-161000,0,0,0,0,175000,park,0\n"
 
-const varied_rows: List<Text> = [
-  "a.csv,100,1,limit,lower,leave,0,weld,7,-170000,0,0,0,10000,0\n",
-  "a.csv,600,1,warning,lower,leave,5000,weld,7,-165000,0,0,0,10000,0\n",
-  "a.csv,1700,5,flip,upper,enter,3000,,,-161000,0,0,0,3000,122500\n",
-  "a.csv,1942+6/7,6,warning,upper,enter,5000,,,-161000,0,0,0,571,165000\n",
-  "a.csv,1971+3/7,6,limit,upper,enter,0,,,-161000,0,0,0,286,170000\n",
+const every_kind_rows: List<Text> = [
+  "log.csv,100,1,limit,lower,leave,0,weld,7,-170000,0,0,0,10000,0\n",
+  "log.csv,600,1,warning,lower,leave,5000,weld,7,-165000,0,0,0,10000,0\n",
+  "log.csv,1700,5,flip,upper,enter,3000,,,-161000,0,0,0,3000,122500\n",
+  "log.csv,1942+6/7,6,warning,upper,enter,5000,,,-161000,0,0,0,571,165000\n",
+  "log.csv,1971+3/7,6,limit,upper,enter,0,,,-161000,0,0,0,286,170000\n",
 ]
 
 test "a filter sees each field as its row shows it" with scenarios {
@@ -87,39 +107,39 @@ test "a filter sees each field as its row shows it" with scenarios {
     (`program = "" or line = 0`, []),
   ]
 
-  with_tool(() => {
-    write_file("a.csv", varied_log)
+  with_arm(uniform_arm, () => {
     for (filter, picked) in cases {
-      expect run_filters(filter)
-        == CommandResult { stdout: header + picked.map(index => varied_rows[index]).join("") }
+      expect run_tool(filter, every_kind_log) == CommandResult {
+        stdout: events_header + picked.map(index => every_kind_rows[index]).join(""),
+      }
     }
   })
 }
 
 test "a line of 0 is printed as 0, and not as a blank" with scenarios {
-  with_tool(() => {
-    write_file("a.csv", weld_log.replace("weld_door,11", "weld_door,0"))
-    expect run_filters("line = 0")
-      == CommandResult { stdout: header + flip_row.replace("weld_door,11", "weld_door,0") }
+  with_arm(uniform_arm, () => {
+    expect run_tool("line = 0", limit_then_flip_log.replace("weld_door,11", "weld_door,0"))
+      == CommandResult { stdout: events_header + flip_row.replace("weld_door,11", "weld_door,0") }
   })
 }
 
 test "a filter that can't decide stops the run at that event" with scenarios {
-  with_tool(() => {
-    expect run_filters("true\njoint = 5 and speed > 3", "a.csv a.csv") == CommandResult {
-      exit_code: 1,
-      stdout: header + warning_row + limit_row,
-      stderr: "limit-events: saved:2: this filter can't decide the flip event of joint 5 at time 5400 "
-        + "in a.csv: it lacks the field \"speed\" (events have time, joint, kind, side, direction, "
-        + "margin, program, line)\n",
-    }
+  with_arm(uniform_arm, () => {
+    expect run_tool("true\njoint = 5 and speed > 3", limit_then_flip_log, "log.csv log.csv")
+      == CommandResult {
+        exit_code: 1,
+        stdout: events_header + warning_row + limit_row,
+        stderr: "limit-events: saved:2: this filter can't decide the flip event of joint 5 at time 5400 "
+          + "in log.csv: it lacks the field \"speed\" (events have time, joint, kind, side, direction, "
+          + "margin, program, line)\n",
+      }
   })
 }
 
 test "each log is scanned by itself, and - is standard input" with scenarios {
-  with_tool(() => {
-    expect run_filters("joint = 5", "a.csv -", weld_log)
-      == CommandResult { stdout: header + flip_row + flip_row.replace("a.csv", "-") }
+  with_arm(uniform_arm, () => {
+    expect run_tool("joint = 5", limit_then_flip_log, "log.csv -", input: limit_then_flip_log)
+      == CommandResult { stdout: events_header + flip_row + flip_row.replace("log.csv", "-") }
   })
 }
 
@@ -128,9 +148,9 @@ test "a joint that rests on a limit enters once, and leaves only if it has been 
   angles = [169000, 170000, 170000, 169000, 171000, 170000, 170000, 169000]
   var log = copy columns
   for index, angle in angles { log.add("{1000 * index},{angle},0,0,0,9000,0,,\n") }
-  with_tool(() => {
-    expect run_filters("true", "-", log) == CommandResult {
-      stdout: header
+  with_arm(uniform_arm, () => {
+    expect run_piped("true", log) == CommandResult {
+      stdout: events_header
         + "-,1000,1,limit,upper,enter,0,,,170000,0,0,0,9000,0\n"
         + "-,3500,1,limit,upper,enter,0,,,170000,0,0,0,9000,0\n"
         + "-,6000,1,limit,upper,leave,0,,,170000,0,0,0,9000,0\n",
@@ -139,77 +159,75 @@ test "a joint that rests on a limit enters once, and leaves only if it has been 
 }
 
 test "a spreadsheet's log is read, and a program's name is safe to show" with scenarios {
-  with_tool(() => {
-    log = weld_log.replace("weld_door", "\"a,\u{1b}b\"").replace("\n", "\r\n")
-    write_file("a.csv", "\u{feff}{log}")
-    expect run_filters("joint = 5")
-      == CommandResult { stdout: header + flip_row.replace("weld_door", "\"a,\u{fffd}b\"") }
+  with_arm(uniform_arm, () => {
+    log = limit_then_flip_log.replace("weld_door", "\"a,\u{1b}b\"").replace("\n", "\r\n")
+    expect run_tool("joint = 5", "\u{feff}{log}")
+      == CommandResult { stdout: events_header + flip_row.replace("weld_door", "\"a,\u{fffd}b\"") }
   })
 }
 
 test "a log's name is safe to show" with scenarios {
-  with_tool(() => {
-    write_file("a\u{1b},b.csv", weld_log)
-    expect run_filters("joint = 5", "a\u{1b},b.csv")
-      == CommandResult { stdout: header + flip_row.replace("a.csv", "\"a\u{fffd},b.csv\"") }
+  with_arm(uniform_arm, () => {
+    write_file("a\u{1b},b.csv", limit_then_flip_log)
+    expect run_tool("joint = 5", "", "a\u{1b},b.csv") == CommandResult {
+      stdout: events_header + flip_row.replace("log.csv", "\"a\u{fffd},b.csv\""),
+    }
   })
 }
 
 test "bad input stops the run, and the message says where it is" with scenarios {
-  with_tool(() => {
-    expect run_filters("true", "b.csv") == refusal("b.csv: no such file or folder", header)
-    expect run_filters("true", "-") == refusal("-:1: there's no header row", header)
-    expect run_filters("\njoint =") == refusal("saved:2: expected a name or a value at byte 7")
+  with_arm(uniform_arm, () => {
+    expect run_tool("true", limit_then_flip_log, "b.csv")
+      == refusal("b.csv: no such file or folder", events_header)
+    expect run_piped("true", "") == refusal("-:1: there's no header row", events_header)
+    expect run_tool("\njoint =", limit_then_flip_log)
+      == refusal("saved:2: expected a name or a value at byte 7")
+    expect run_tool(concat(["# ", [u8(0xff)]]), limit_then_flip_log)
+      == refusal("saved: it isn't UTF-8 text")
+    expect run_tool("joint = 5", limit_then_flip_log + "9000,0,x,0,0,0,0,park,2\n")
+      == refusal("log.csv:5: j2: must be a whole number", events_header + flip_row)
 
-    write_file("all", concat(["# ", [u8(0xff)]]))
-    expect run_command("-a arm.json -f all a.csv") == refusal("all: it isn't UTF-8 text")
-
-    write_file("a.csv", weld_log + "9000,0,x,0,0,0,0,park,2\n")
-    expect run_filters("joint = 5")
-      == refusal("a.csv:5: j2: must be a whole number", header + flip_row)
-
-    write_file("arm.json", arm_file.replace("3000", "0"))
-    expect run_filters("true") == refusal(`arm.json: "flip_band": must be at least 1`)
+    write_file("arm.json", uniform_arm.replace("3000", "0"))
+    expect run_tool("true", limit_then_flip_log)
+      == refusal(`arm.json: "flip_band": must be at least 1`)
   })
 }
 
 test "a file that's missing or cut short stops the run, even with good logs after it"
     with scenarios {
-  with_tool(() => {
-    expect run_command("-a gone -f all a.csv") == refusal("gone: no such file or folder")
-    expect run_command("-a arm.json -f gone a.csv") == refusal("gone: no such file or folder")
+  with_arm(uniform_arm, () => {
+    write_valid_files()
+    expect run_command("-a gone -f all log.csv") == refusal("gone: no such file or folder")
+    expect run_command("-a arm.json -f gone log.csv") == refusal("gone: no such file or folder")
 
     write_file("cut.csv", columns + "0,0,0,0,0,0,0,\"weld")
-    expect run_filters("joint = 5", "a.csv cut.csv a.csv") == refusal(
+    expect run_tool("joint = 5", limit_then_flip_log, "log.csv cut.csv log.csv") == refusal(
       "cut.csv:2: a quote isn't closed, and this line has no line ending, so the log may have been "
         + "cut short",
-      header + flip_row,
+      events_header + flip_row,
     )
 
     write_file("cut.csv", columns + "0,0,0,0,0,0,0,\"weld\n")
-    expect run_filters("joint = 5", "a.csv cut.csv a.csv")
-      == refusal("cut.csv:2: a quote isn't closed", header + flip_row)
+    expect run_tool("joint = 5", limit_then_flip_log, "log.csv cut.csv log.csv")
+      == refusal("cut.csv:2: a quote isn't closed", events_header + flip_row)
   })
 }
 
 // The whole row would end in 171000, with joint 4 still past its limit.
 test "a log that ends in the middle of an angle is refused" with scenarios {
-  with_tool(() => {
-    write_file(
-      "a.csv",
-      "program,line,time,j1,j2,j3,j5,j6,j4\n"
-        + "weld,1,0,0,0,0,9000,0,172000\n"
-        + "weld,2,1000,0,0,0,9000,0,17",
-    )
-    expect run_filters("true") == refusal(
-      "a.csv:3: this line has no line ending, so the log may have been cut short",
-      header,
+  log = "program,line,time,j1,j2,j3,j5,j6,j4\n"
+    + "weld,1,0,0,0,0,9000,0,172000\n"
+    + "weld,2,1000,0,0,0,9000,0,17"
+  with_arm(uniform_arm, () => {
+    expect run_tool("true", log) == refusal(
+      "log.csv:3: this line has no line ending, so the log may have been cut short",
+      events_header,
     )
   })
 }
 
 // The last event is right at the last sample, so it shows every cell of that row but the note.
-const cut_log: List<Text> = [
+const intact_lines: List<Text> = [
   "time,j1,j2,j3,j4,j5,j6,program,line,note",
   "1,11,22,33,172000,9000,66,weld,10,ok",
   "1000,12,23,34,171000,8000,67,weld,11,ok",
@@ -221,16 +239,16 @@ test "a log that's cut anywhere gives only the whole log's events, and is refuse
   // Each column takes a turn at being the last.
   (first, ending) = (each(0..10), each("\n", "\r\n"))
   var log = ""
-  for line in cut_log {
+  for line in intact_lines {
     cells = line.split(',').list()
     log.add((cells[first..] + cells[..first]).join(",") + ending)
   }
 
-  with_tool(() => {
-    whole = run_filters("true", "-", log)
+  with_arm(uniform_arm, () => {
+    whole = run_piped("true", log)
     expect whole.exit_code == 0 and whole.stdout.lines().size == 3
     for size in 0..log.size {
-      outcome = run_command("-a arm.json -f all -", input: log[..size])
+      outcome = run_piped("true", log[..size])
       expect whole.stdout.starts_with(outcome.stdout)
       is_whole = log[..size].ends_with("\n") and log[..size].lines().size > 1
       expect outcome.exit_code == if is_whole { 0 } else { 2 }
@@ -238,25 +256,16 @@ test "a log that's cut anywhere gives only the whole log's events, and is refuse
   })
 }
 
-// Joint 4 has its upper warning at 175000, and its upper limit at 185000.
-const example_arm: [u8] = embed "../example/arm.json"
-
-fn run_example_arm(filters: Str, log: Str) -> CommandResult {
-  write_file("arm.json", example_arm)
-  write_file("log.csv", log)
-  run_filters(filters, "log.csv")
-}
-
-const noted_columns = "time,j1,j2,j3,j4,j5,j6,program,line,note\n"
+const columns_with_note = "time,j1,j2,j3,j4,j5,j6,program,line,note\n"
 
 test "two stray quotes can't hide the rows between them" with scenarios {
-  log = noted_columns
+  log = columns_with_note
     + "0,0,0,0,170000,20000,0,weld,1,\"check torch\n"
     + "1000,0,0,0,190000,20000,0,weld,2,\n"
     + "2000,0,0,0,170000,20000,0,weld,3,nozzle 5/8\"\n"
     + "3000,0,0,0,170000,20000,0,weld,4,\n"
-  with_tool(() => {
-    expect run_example_arm("true", log) == refusal("log.csv:2: a quote isn't closed", header)
+  with_arm(example_arm, () => {
+    expect run_tool("true", log) == refusal("log.csv:2: a quote isn't closed", events_header)
   })
 }
 
@@ -266,10 +275,10 @@ test "only the events before a line that ends inside a quote are printed" with s
     + "1000,0,0,0,180000,20000,0,weld,2\n"
     + "2000,0,0,0,190000,20000,0,\"weld\ndoor\",3\n"
     + "3000,0,0,0,170000,20000,0,weld,4\n"
-  with_tool(() => {
-    expect run_example_arm("true", log.replace("\n", "\r\n")) == refusal(
+  with_arm(example_arm, () => {
+    expect run_tool("true", log.replace("\n", "\r\n")) == refusal(
       "log.csv:4: a quote isn't closed",
-      header + "log.csv,500,4,warning,upper,enter,10000,weld,1,0,0,0,175000,20000,0\n",
+      events_header + "log.csv,500,4,warning,upper,enter,10000,weld,1,0,0,0,175000,20000,0\n",
     )
   })
 }
@@ -277,7 +286,7 @@ test "only the events before a line that ends inside a quote are printed" with s
 test "a cell can't have a line break, in any column of any line" with scenarios {
   (broken, column) = (each(0..4), each(0..10))
   var before = "", log = ""
-  for index, line in cut_log {
+  for index, line in intact_lines {
     var cells = line.split(',').map(cell => Text(cell))
     if index == broken {
       before = log
@@ -287,20 +296,21 @@ test "a cell can't have a line break, in any column of any line" with scenarios 
     log.add(cells.join(",") + "\n")
   }
 
-  with_tool(() => {
-    printed = run_filters("true", "-", before).stdout
-    expect run_filters("true", "-", log) == refusal("-:{broken + 1}: a quote isn't closed", printed)
+  with_arm(uniform_arm, () => {
+    printed = run_piped("true", before).stdout
+    expect run_piped("true", log) == refusal("-:{broken + 1}: a quote isn't closed", printed)
   })
 }
 
 test "a quoted cell that closes on its own line can have commas and quotes" with scenarios {
   program = `"weld, ""left"""`
-  log = noted_columns
+  log = columns_with_note
     + "0,0,0,0,170000,20000,0,{program},1,\"nozzle 5/8\"\"\"\n"
     + "1000,0,0,0,190000,20000,0,weld,2,\"\"\n"
-  with_tool(() => {
-    expect run_example_arm(`kind = "limit"`, log) == CommandResult {
-      stdout: header + "log.csv,750,4,limit,upper,enter,0,{program},1,0,0,0,185000,20000,0\n",
+  with_arm(example_arm, () => {
+    expect run_tool(`kind = "limit"`, log) == CommandResult {
+      stdout: events_header
+        + "log.csv,750,4,limit,upper,enter,0,{program},1,0,0,0,185000,20000,0\n",
     }
   })
 }
@@ -322,10 +332,10 @@ test "a filter with a mistyped value is refused, whatever the log holds" with sc
     (`kind = "limit" and joint not in (4, 66)`, "1: joint is never 66: {joints}"),
   ]
 
-  with_tool(() => {
+  with_arm(example_arm, () => {
     for (filters, message) in cases {
       for log in [past_limit_log, columns] {
-        expect run_example_arm(filters, log) == refusal("saved:{message}")
+        expect run_tool(filters, log) == refusal("saved:{message}")
       }
     }
   })
@@ -336,40 +346,46 @@ test "other operators, other fields and mismatched values aren't taken for typos
     kind contains "zzz" or kind = null or program = "limt" or margin = 7
     joint = 4.0 and joint < 7 and kind starts_with "LIM" and direction in ("enter", "leave")
     """
-  with_tool(() => {
-    expect run_example_arm(filters, past_limit_log) == CommandResult {
-      stdout: header + "log.csv,750,4,limit,upper,enter,0,weld,1,0,0,0,185000,20000,0\n",
+  with_arm(example_arm, () => {
+    expect run_tool(filters, past_limit_log) == CommandResult {
+      stdout: events_header + "log.csv,750,4,limit,upper,enter,0,weld,1,0,0,0,185000,20000,0\n",
     }
 
-    mismatch = run_example_arm(`joint = "4"`, past_limit_log)
-    expect mismatch.exit_code == 1 and mismatch.stdout == header
+    mismatch = run_tool(`joint = "4"`, past_limit_log)
+    expect mismatch.exit_code == 1 and mismatch.stdout == events_header
     expect mismatch.stderr.contains(`the field "joint" can't be compared`)
   })
 }
 
 test "the command line needs an arm, filters and a log" with scenarios {
-  with_tool(() => {
-    expect run_command(each("-a arm.json -f all", "-a arm.json a.csv", "-f all a.csv")).exit_code
-      == 2
+  with_arm(uniform_arm, () => {
+    write_valid_files()
+    expect run_command(
+      each("-a arm.json -f all", "-a arm.json log.csv", "-f all log.csv")
+    ).exit_code == 2
     expect run_command("--help").stdout.contains("usage")
   })
 }
 
 test "a second file of filters is refused, so that the first isn't silently dropped"
     with scenarios {
-  with_tool(() => { expect run_filters("true", "-f all a.csv").exit_code == 2 })
+  with_arm(uniform_arm, () => {
+    write_valid_files()
+    expect run_tool("true", limit_then_flip_log, "-f all log.csv").exit_code == 2
+  })
 }
 
 // Changes one byte of a valid file, or truncates the file there.
 test "a damaged file is either read or refused with a message" (position: u16, new_byte: u8?)
     with scenarios {
-  (name, text) = each(("arm.json", arm_file), ("a.csv", weld_log[..]))
+  (name, text) = each(("arm.json", uniform_arm), ("log.csv", limit_then_flip_log[..]))
   var damaged = copy text.bytes
   index = Int(position) % damaged.size
   if new_byte is some(byte) { damaged[index] = byte } else { damaged.truncate(index) }
-  with_tool(() => {
+  with_arm(uniform_arm, () => {
+    write_valid_files()
     write_file(name, damaged)
-    outcome = run_filters("true")
+    outcome = run_command("-a arm.json -f all log.csv")
     if not outcome.stderr.is_empty() or outcome.exit_code != 0 {
       expect outcome.exit_code == 2 and outcome.stderr.starts_with("limit-events: {name}:")
     }
@@ -377,8 +393,9 @@ test "a damaged file is either read or refused with a message" (position: u16, n
 }
 
 test "a reader that goes away ends the tool with 141" with scenarios {
-  with_tool(() => {
-    process = start_command("-a arm.json -f all a.csv")
+  with_arm(uniform_arm, () => {
+    write_valid_files()
+    process = start_command("-a arm.json -f all log.csv")
     process.close_output()
     expect process.wait_for_exit(1m) == 141
   })
@@ -395,15 +412,9 @@ const example_stays: List<Text> = [
   "log.csv,450000,5,flip,upper,0,park,1,412500,487500,75000,1,none,33500,-33500,48500,166000,0,90000\n",
 ]
 
-fn run_stays(filters: Str, log: Str, options: Str = "log.csv") -> CommandResult {
-  write_file("arm.json", example_arm)
-  write_file("log.csv", log)
-  run_filters(filters, "--stays {options}")
-}
-
 test "a stay says how close a joint came, where, and for how long" with scenarios {
   merge = each("", "--merge 0 ", "--merge 3600000000 ")
-  with_tool(() => {
+  with_arm(example_arm, () => {
     expect run_stays("true", example_log, "{merge}log.csv")
       == CommandResult { stdout: stays_header + example_stays.join("") }
     expect run_stays("true", columns) == refusal("log.csv:1: the log has no samples", stays_header)
@@ -416,7 +427,7 @@ test "a stay can be open at a log's start or end, and never merges with another 
     + "0,-171000,0,0,0,-1000,0,weld,1\n"
     + "1000,-172000,0,0,0,-2000,0,weld,2\n"
     + "2000,-172000,0,0,0,-5000,0,weld,3\n"
-  with_tool(() => {
+  with_arm(example_arm, () => {
     write_file("b.csv", columns + "2500,-170000,0,0,0,0,0,,\n")
     expect run_stays("true", log, "--merge 1000 log.csv b.csv") == CommandResult {
       stdout: stays_header
@@ -446,7 +457,7 @@ test "noise at a warning merges into one stay, up to the exact gap" with scenari
     + "8002,0,0,0,175002,50000,0,weld,12\n"
     + "8003,0,0,0,174999,50000,0,weld,13\n"
     + "9000,0,0,0,170000,50000,0,weld,14\n"
-  with_tool(() => {
+  with_arm(example_arm, () => {
     expect run_stays("true", log, "--merge 1000 log.csv") == CommandResult {
       stdout: stays_header
         + "log.csv,4000,4,warning,upper,7000,weld,5,500,7001,6501,3,none,0,0,0,178000,50000,0\n"
@@ -469,7 +480,7 @@ test "filters pick whole stays" with scenarios {
     + "12000,0,0,0,0,-9000,330000,park,1\n"
     + "15000,0,0,0,0,-9000,350000,park,2\n"
     + "18000,0,0,0,0,-9000,330000,park,3\n"
-  with_tool(() => {
+  with_arm(example_arm, () => {
     expect run_stays(filters, log) == CommandResult {
       stdout: stays_header
         + "log.csv,1500,5,flip,upper,0,weld,1,1000,2000,1000,1,none,0,0,0,0,0,339500\n"
@@ -481,7 +492,7 @@ test "filters pick whole stays" with scenarios {
 }
 
 test "a filter that needs a direction stops the run at that stay" with scenarios {
-  with_tool(() => {
+  with_arm(example_arm, () => {
     expect run_stays(`kind = "limit" or direction = "enter"`, example_log) == CommandResult {
       exit_code: 1,
       stdout: stays_header + example_stays[0],
@@ -493,7 +504,7 @@ test "a filter that needs a direction stops the run at that stay" with scenarios
 }
 
 test "a mistyped value for open is refused" with scenarios {
-  with_tool(() => {
+  with_arm(example_arm, () => {
     expect run_stays(`open = "no"`, example_log)
       == refusal(`saved:1: open is never "no": it can be "start", "end", "both" or "none"`)
   })
@@ -508,7 +519,7 @@ test "only the stays that were final are printed from a damaged log" with scenar
     + "4000,160000,134000,151000,0,50000,0,weld,5\n"
     + "4100,160000,134000,149000,0,50000,0,weld,6\n"
     + "4200,160000,oops,0,0,50000,0,weld,7\n"
-  with_tool(() => {
+  with_arm(example_arm, () => {
     expect run_stays("true", log, "--merge 500 log.csv") == refusal(
       "log.csv:8: j2: must be a whole number",
       stays_header
@@ -518,21 +529,21 @@ test "only the stays that were final are printed from a damaged log" with scenar
 }
 
 test "--merge needs --stays, and a whole number up to an hour" with scenarios {
-  with_tool(() => {
+  with_arm(uniform_arm, () => {
     for options in ["--merge 1000", "--merge 0"] {
-      outcome = run_filters("true", "{options} a.csv")
+      outcome = run_tool("true", limit_then_flip_log, "{options} log.csv")
       expect outcome.exit_code == 2 and outcome.stdout == ""
       expect outcome.stderr.contains("--merge needs --stays")
     }
 
     for value in ["-1", "3600000001", "1.5", "1e3", "1ms", "", "99999999999999999999"] {
-      outcome = run_filters("true", "--stays --merge={value} a.csv")
+      outcome = run_stays("true", limit_then_flip_log, "--merge={value} log.csv")
       expect outcome.exit_code == 2 and outcome.stdout == "" and outcome.stderr.contains("--merge")
     }
   })
 }
 
-const shift_log = columns
+const weld_then_closer_park_log = columns
   + "0,0,0,0,166500,50000,0,weld,1\n"
   + "10000,0,0,0,183500,50000,0,weld,2\n"
   + "20000,0,0,0,166500,50000,0,weld,3\n"
@@ -547,26 +558,29 @@ const park_stay =
   "log.csv,40000,4,warning,upper,500,park,2,35000,45000,10000,1,none,0,0,0,184500,50000,0\n"
 
 test "a closer call in the next program doesn't hide this one's" with scenarios {
-  with_tool(() => {
-    expect run_stays("true", shift_log, "--merge 100000 log.csv")
+  with_arm(example_arm, () => {
+    expect run_stays("true", weld_then_closer_park_log, "--merge 100000 log.csv")
       == CommandResult { stdout: stays_header + weld_stay + park_stay }
-    expect run_stays(`program = "weld" and margin < 2000`, shift_log, "--merge 100000 log.csv")
-      == CommandResult { stdout: stays_header + weld_stay }
+    expect run_stays(
+      `program = "weld" and margin < 2000`,
+      weld_then_closer_park_log,
+      "--merge 100000 log.csv",
+    ) == CommandResult { stdout: stays_header + weld_stay }
   })
 }
 
 test "a stay that a change has ended is printed, though the log is refused later" with scenarios {
-  log = shift_log + "60000,0,0,0,oops,50000,0,park,4\n"
-  with_tool(() => {
+  log = weld_then_closer_park_log + "60000,0,0,0,oops,50000,0,park,4\n"
+  with_arm(example_arm, () => {
     expect run_stays("true", log, "--merge 100000 log.csv")
       == refusal("log.csv:8: j4: must be a whole number", stays_header + weld_stay)
   })
 }
 
 test "a change of program does nothing to events" with scenarios {
-  with_tool(() => {
-    expect run_example_arm("true", shift_log) == CommandResult {
-      stdout: header
+  with_arm(example_arm, () => {
+    expect run_tool("true", weld_then_closer_park_log) == CommandResult {
+      stdout: events_header
         + "log.csv,5000,4,warning,upper,enter,10000,weld,1,0,0,0,175000,50000,0\n"
         + "log.csv,15000,4,warning,upper,leave,10000,weld,2,0,0,0,175000,50000,0\n"
         + "log.csv,35000,4,warning,upper,enter,10000,park,1,0,0,0,175000,50000,0\n"
@@ -587,7 +601,7 @@ test "two runs of one program don't share a stay" with scenarios {
     + "7000,0,0,0,177000,50000,0,weld,2\n"
     + "8000,0,0,0,174000,50000,0,weld,3\n"
     + "9000,0,0,0,175000,50000,0,weld,4\n"
-  with_tool(() => {
+  with_arm(example_arm, () => {
     expect run_stays("true", log, "--merge 3600000000 log.csv") == CommandResult {
       stdout: stays_header
         + "log.csv,3000,4,warning,upper,7000,weld,4,500,3750,3250,2,none,0,0,0,178000,50000,0\n"
@@ -609,7 +623,7 @@ test "a blank is a program of its own, and case matters in a name" with scenario
     + "7000,0,0,0,0,-5000,0,Weld,1\n"
     + "8000,0,0,0,0,-1000,0,Weld,2\n"
     + "9000,0,0,0,0,-5000,0,Weld,3\n"
-  with_tool(() => {
+  with_arm(example_arm, () => {
     expect run_stays("true", log, "--merge 100000 log.csv") == CommandResult {
       stdout: stays_header
         + "log.csv,1000,5,flip,upper,1000,,,500,3000,2500,2,none,0,0,0,0,1000,0\n"
@@ -628,7 +642,7 @@ test "a visit that starts just at a change belongs to the new program" with scen
     + "4000,-165000,0,0,0,50000,330000,park,1\n"
     + "5000,-168000,0,0,0,50000,330000,park,2\n"
     + "6000,-162000,0,0,0,50000,330000,park,3\n"
-  with_tool(() => {
+  with_arm(example_arm, () => {
     expect run_stays("true", log, "--merge 100000 log.csv") == CommandResult {
       stdout: stays_header
         + "log.csv,1000,6,limit,upper,0,weld,2,1000,1000,0,1,none,-160000,0,0,0,50000,350000\n"
@@ -649,7 +663,7 @@ test "a joint that's in a zone across a change has one stay, which is printed on
   printed = stays_header
     + "log.csv,20000,4,warning,upper,500,park,1,5000,25000,20000,1,none,0,0,0,184500,50000,0\n"
   options = each("log.csv", "--merge 100000 log.csv")
-  with_tool(() => {
+  with_arm(example_arm, () => {
     expect run_stays("true", log, options) == CommandResult { stdout: printed }
     expect run_stays("true", log + "40000,0,0,0,oops,50000,0,park,3\n", options)
       == refusal("log.csv:6: j4: must be a whole number", printed)
@@ -664,7 +678,7 @@ test "a visit on the way to the next program doesn't take over this one's" with 
     + "20000,0,0,0,166500,50000,0,weld,3\n"
     + "40000,0,0,0,191000,50000,0,park,4\n"
     + "50000,0,0,0,165500,50000,0,park,5\n"
-  with_tool(() => {
+  with_arm(example_arm, () => {
     expect run_stays(`program = "weld" and margin < 2000`, log, "--merge 100000 log.csv")
       == CommandResult {
         stdout: stays_header
@@ -686,7 +700,7 @@ test "a visit only merges if it starts by its run's last sample" with scenarios 
     + "5000,164000,0,0,171000,-5000,0,park,2\n"
     + "6000,164000,0,0,176000,-5000,0,park,3\n"
     + "7000,164000,0,0,171000,-5000,0,park,4\n"
-  with_tool(() => {
+  with_arm(example_arm, () => {
     expect run_stays("true", log, "--merge 100000 log.csv") == CommandResult {
       stdout: stays_header
         + "log.csv,1000,1,warning,upper,2000,weld,2,625,1375,750,1,none,168000,0,0,178000,1000,0\n"
@@ -699,7 +713,7 @@ test "a visit only merges if it starts by its run's last sample" with scenarios 
   })
 }
 
-const close_log = columns
+const close_call_log = columns
   + "0,0,0,0,166500,50000,0,weld,1\n"
   + "10000,0,0,0,183500,50000,0,weld,2\n"
   + "20000,0,0,0,166500,50000,0,weld,3\n"
@@ -711,10 +725,10 @@ test "a block of zero bytes can't hide a log's rows" with scenarios {
     + "10000,0,0,0,180000,50000,0,weld,2\n"
     + "20000,0,0,0,170000,50000,0,we{"\0".repeat(34)}ld,4\n"
     + "40000,0,0,0,170000,50000,0,weld,5\n"
-  with_tool(() => {
-    expect run_example_arm("true", log) == refusal(
+  with_arm(example_arm, () => {
+    expect run_tool("true", log) == refusal(
       "log.csv:4: this line has a zero byte",
-      header + "log.csv,5000,4,warning,upper,enter,10000,weld,1,0,0,0,175000,50000,0\n",
+      events_header + "log.csv,5000,4,warning,upper,enter,10000,weld,1,0,0,0,175000,50000,0\n",
     )
   })
 }
@@ -722,19 +736,19 @@ test "a block of zero bytes can't hide a log's rows" with scenarios {
 // The zeros join two comments, and cover `margin < 2000`.
 test "a block of zero bytes can't hide a filter" with scenarios {
   filters = "# On a limit\nkind = \"limit\"\n# Close {"\0".repeat(27)}wrist\nkind = \"flip\"\n"
-  with_tool(() => {
-    expect run_stays(filters, close_log) == refusal("saved:3: this line has a zero byte")
+  with_arm(example_arm, () => {
+    expect run_stays(filters, close_call_log) == refusal("saved:3: this line has a zero byte")
   })
 }
 
 // These have quotes, an ignored column, comments, blank lines and letters of two bytes.
-const noted_log = "time,j1,j2,j3,j4,j5,j6,program,line,\"Größe\"\r\n"
+const all_syntax_log = "time,j1,j2,j3,j4,j5,j6,program,line,\"Größe\"\r\n"
   + "0,0,0,0,160000,9000,0,\"tür, left\",1,ok\n"
   + "\n"
   + "1000,0,0,0,175000,9000,0,tür,2,\"\"\r\n"
   + "2000,0,0,0,160000,9000,0,park,3,ok\n"
 
-const noted_filters = "# Für die Tür\nprogram = \"tür\"\r\n\n  # Others\njoint = 4\n# End"
+const all_syntax_filters = "# Für die Tür\nprogram = \"tür\"\r\n\n  # Others\njoint = 4\n# End"
 
 // Returns the whole lines before this byte, and the number of the line that it's in.
 fn lines_before(text: Str, at: Int) -> (List<u8>, Int) {
@@ -743,19 +757,20 @@ fn lines_before(text: Str, at: Int) -> (List<u8>, Int) {
 }
 
 test "a file is refused at its first zero byte, wherever a block of them lies" with scenarios {
-  (name, text) = each(("a.csv", noted_log[..]), ("all", noted_filters))
+  (name, text) = each(("log.csv", all_syntax_log[..]), ("all", all_syntax_filters))
   size = each(1, 2, 36, 4096)
-  with_tool(() => {
+  with_arm(uniform_arm, () => {
+    write_valid_files()
     write_file(name, text)
-    expect run_command("-a arm.json -f all a.csv").exit_code == 0
+    expect run_command("-a arm.json -f all log.csv").exit_code == 0
     for start in 0..=text.size {
       (before, line) = lines_before(text, start)
       write_file(name, before)
-      printed = if name == "all" { "" } else { run_command("-a arm.json -f all a.csv").stdout }
+      printed = if name == "all" { "" } else { run_command("-a arm.json -f all log.csv").stdout }
 
       rest = text.bytes[min(start + size, text.size)..]
       write_file(name, concat([text.bytes[..start], List.filled(size, u8(0)), rest]))
-      expect run_command("-a arm.json -f all a.csv")
+      expect run_command("-a arm.json -f all log.csv")
         == refusal("{name}:{line}: this line has a zero byte", printed)
     }
   })
@@ -772,7 +787,7 @@ test "one filter signs off a program whose stay runs on into the next" with scen
     + "50000,0,0,0,165500,50000,0,park,6\n"
     + "60000,0,0,0,184500,50000,0,park,7\n"
     + "70000,0,0,0,165500,50000,0,park,8\n"
-  with_tool(() => {
+  with_arm(example_arm, () => {
     expect run_stays(`(program = "weld" or changes > 0) and margin < 2000`, log) == CommandResult {
       stdout: stays_header
         + "log.csv,40000,4,warning,upper,500,park,5,5000,45000,40000,1,none,0,0,0,184500,50000,0\n",
@@ -790,7 +805,7 @@ test "a stay's changes include one at its end, but not one at its start" with sc
     + "4000,160000,0,0,180000,50000,335000,park,3\n"
     + "5000,160000,0,0,180000,50000,330000,,\n"
     + "6000,160000,0,0,180000,50000,330000,weld,1\n"
-  with_tool(() => {
+  with_arm(example_arm, () => {
     expect run_stays(filters, log) == CommandResult {
       stdout: stays_header
         + "log.csv,1000,1,warning,upper,4000,weld,2,500,2000,1500,1,none,166000,0,0,181000,50000,330000\n"
@@ -802,14 +817,14 @@ test "a stay's changes include one at its end, but not one at its start" with sc
 
 test "a log with no samples is refused, though one sample is enough" with scenarios {
   log = columns + "0,0,0,0,176000,50000,0,weld,1\n"
-  with_tool(() => {
+  with_arm(example_arm, () => {
     write_file("b.csv", columns + "\n")
     expect run_stays("true", log, "log.csv b.csv log.csv") == refusal(
       "b.csv:2: the log has no samples",
       stays_header + "log.csv,0,4,warning,upper,9000,weld,1,0,0,0,1,both,0,0,0,176000,50000,0\n",
     )
-    expect run_example_arm("true", log) == CommandResult { stdout: header }
-    expect run_example_arm("true", columns) == refusal("log.csv:1: the log has no samples", header)
+    expect run_tool("true", log) == CommandResult { stdout: events_header }
+    expect run_tool("true", columns) == refusal("log.csv:1: the log has no samples", events_header)
   })
 }
 
@@ -818,22 +833,20 @@ test "lone CRs between two stray quotes can't hide a row" with scenarios {
     + "0,0,0,0,0,50000,0,\"weld,1\r"
     + "10000,0,0,0,190000,50000,0,weld,2\r"
     + "20000,0,0,0,0,50000,0,weld\",3\n"
-  with_tool(() => {
+  with_arm(example_arm, () => {
     expect run_stays(`kind = "limit"`, log)
       == refusal("log.csv:2: a CR isn't followed by an LF", stays_header)
   })
 }
 
 test "a log is refused at a lone CR, wherever it is" with scenarios {
-  with_tool(() => {
-    for at in 0..=noted_log.size {
-      if noted_log.get(at) == '\n' { continue }
-      (before, line) = lines_before(noted_log, at)
-      log = concat([noted_log.bytes[..at], "\r", noted_log.bytes[at..]])
-      expect run_filters("true", "-", log) == refusal(
-        "-:{line}: a CR isn't followed by an LF",
-        run_filters("true", "-", before).stdout,
-      )
+  with_arm(uniform_arm, () => {
+    for at in 0..=all_syntax_log.size {
+      if all_syntax_log.get(at) == '\n' { continue }
+      (before, line) = lines_before(all_syntax_log, at)
+      log = concat([all_syntax_log.bytes[..at], "\r", all_syntax_log.bytes[at..]])
+      expect run_piped("true", log)
+        == refusal("-:{line}: a CR isn't followed by an LF", run_piped("true", before).stdout)
     }
   })
 }

@@ -46,6 +46,14 @@ test "a file that's missing or cut short stops the run, even with good logs afte
   })
 }
 
+test "an arm is refused if a joint's two warnings meet" with scenarios {
+  arm = example_arm.replace(`"max": 120000, "margin": 5000`, `"max": 120000, "margin": 120000`)
+  with_arm(arm, () => {
+    expect run_tool("true", limit_then_flip_log)
+      == refusal(`arm.json: "j5": the margins leave no room between min and max`)
+  })
+}
+
 // Changes one byte of a valid file, or truncates the file there.
 test "a damaged file is either read or refused with a message" (position: u16, new_byte: u8?)
     with scenarios {
@@ -106,6 +114,19 @@ test "a log that ends in the middle of an angle is refused" with scenarios {
     expect run_tool("true", log) == refusal(
       "log.csv:3: this line has no line ending, so the log may have been cut short",
       events_header,
+    )
+  })
+}
+
+test "a last row with no line ending makes no event, though it has all its cells" with scenarios {
+  log = columns
+    + "0,0,0,0,170000,50000,0,weld,1\n"
+    + "1000,0,0,0,180000,50000,0,weld,2\n"
+    + "2000,0,0,0,190000,50000,0,weld,3"
+  with_arm(example_arm, () => {
+    expect run_tool("true", log) == refusal(
+      "log.csv:4: this line has no line ending, so the log may have been cut short",
+      events_header + "log.csv,500,4,warning,upper,enter,10000,weld,1,0,0,0,175000,50000,0\n",
     )
   })
 }

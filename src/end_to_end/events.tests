@@ -21,6 +21,25 @@ test "a joint that rests on a limit enters once, and leaves only if it has been 
   })
 }
 
+test "a joint that starts on a limit enters at once, and again each time it comes from the safe side"
+    with scenarios {
+  angles = [185000, 185000, 184000, 185000, 184000, 186000, 185000, 186000, 185000, 185000, 184000]
+  var log = copy columns
+  for index, angle in angles {
+    log.add("{1000 * index},0,0,0,{angle},50000,0,weld,{index + 1}\n")
+  }
+
+  with_arm(example_arm, () => {
+    expect run_tool("true", log) == CommandResult {
+      stdout: events_header
+        + "log.csv,0,4,limit,upper,enter,0,weld,1,0,0,0,185000,50000,0\n"
+        + "log.csv,3000,4,limit,upper,enter,0,weld,4,0,0,0,185000,50000,0\n"
+        + "log.csv,4500,4,limit,upper,enter,0,weld,5,0,0,0,185000,50000,0\n"
+        + "log.csv,9000,4,limit,upper,leave,0,weld,10,0,0,0,185000,50000,0\n",
+    }
+  })
+}
+
 test "a line of 0 is printed as 0, and not as a blank" with scenarios {
   with_arm(uniform_arm, () => {
     expect run_tool("line = 0", limit_then_flip_log.replace("weld_door,11", "weld_door,0"))

@@ -3,7 +3,8 @@ import server/scenarios { CommandResult }
 import ../main { with_arm }
 import ./helpers {
   columns, events_header, example_arm, example_log, example_stays, flip_row, limit_row,
-  limit_then_flip_log, refusal, run_stays, run_tool, stays_header, uniform_arm, warning_row,
+  limit_then_flip_log, refusal, run_piped, run_stays, run_tool, stays_header, uniform_arm,
+  warning_row,
 }
 
 test "only the events that some filter picks are printed, and each just once" with scenarios {
@@ -61,6 +62,35 @@ test "a filter sees each field as its row shows it" with scenarios {
   })
 }
 
+test "a filter can tell a blank from a line of 0" with scenarios {
+  log = columns
+    + "0,0,0,0,0,6000,0,,\n"
+    + "1200,0,0,0,0,-6000,0,a\u{1b}b,0\n"
+    + "2400,0,0,0,0,6000,0,park,1\n"
+    + "3600,0,0,0,0,-6000,0,park,2\n"
+  with_arm(example_arm, () => {
+    expect run_tool("program = null\nline = 0\n", log) == CommandResult {
+      stdout: events_header
+        + "log.csv,300,5,flip,upper,enter,3000,,,0,0,0,0,3000,0\n"
+        + "log.csv,1500,5,flip,lower,enter,3000,a\u{fffd}b,0,0,0,0,0,-3000,0\n",
+    }
+  })
+}
+
+test "a filter compares a time before zero exactly, to its last place" with scenarios {
+  sixes = "6".repeat(29)
+  log = "line,j6,j5,j4,j3,j2,j1,torque,program,time\r\n"
+    + "7,3000,50000,0,0,-94000,0,x,weld,-1000\r\n"
+    + "8,6000,50000,0,0,-97000,0,x,weld,0\r\n"
+    + "9,6000,50000,0,0,-103000,0,x,weld,1000\r\n"
+  with_arm(example_arm, () => {
+    expect run_piped("time > -666.{sixes}7 and time < -666.{sixes}6\n", log) == CommandResult {
+      stdout: events_header
+        + "-,-667+1/3,2,warning,lower,enter,5000,weld,7,0,-95000,0,0,50000,4000\n",
+    }
+  })
+}
+
 test "filters pick whole stays" with scenarios {
   filters = """
     kind = "warning" and margin < 2000 and program starts_with "weld"
@@ -96,6 +126,19 @@ test "a filter that can't decide stops the run at that event" with scenarios {
           + "in log.csv: it lacks the field \"speed\" (events have time, joint, kind, side, direction, "
           + "margin, program, line)\n",
       }
+  })
+}
+
+test "a filter stops the run only at the first event that it can't decide" with scenarios {
+  log = columns
+    + "0,0,0,0,170000,50000,0,weld,1\n"
+    + "1000,0,0,0,180000,50000,0,weld,2\n"
+    + "2000,0,0,0,190000,50000,0,weld,3\n"
+  with_arm(example_arm, () => {
+    outcome = run_tool("true\nkind = \"limit\" and speed > 3\n", log)
+    expect outcome.exit_code == 1 and outcome.stderr.contains(`it lacks the field "speed"`)
+    expect outcome.stdout
+      == events_header + "log.csv,500,4,warning,upper,enter,10000,weld,1,0,0,0,175000,50000,0\n"
   })
 }
 

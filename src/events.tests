@@ -1,4 +1,5 @@
 import ./arm { Limits }
+import ./small_logs { Move, in_ticks, samples_of, small_arm, ticks_per_step }
 
 const limits = Limits { min: -100, max: 100, margin: 20 }
 
@@ -82,14 +83,6 @@ test "a pose has the event's own joint right on its threshold" (start: Sample, e
   }
 }
 
-// The angles are few, so that samples often sit on a threshold.
-type SmallAngle = Int where -5 <= it <= 5
-type Gap = Int where 1 <= it <= 3
-data Step { gap: Gap, angles: [SmallAngle; 6] }
-
-// Every distance between two small angles divides this, so every crossing falls on a tick.
-const ticks_per_step = 2520
-
 // A model, which walks the path a tick at a time and solves no equation. A joint enters a zone at
 // the first tick that it's in it or on its edge. It leaves at the last one, if it was ever truly
 // inside. `depth` says how far inside an angle is, with both multiplied by `ticks_per_step`.
@@ -124,14 +117,8 @@ fn walk_zone(samples: [Sample], joint: Int, depth: fn(Int) -> Int) -> List<(Int,
   found
 }
 
-test "the events are those that a slow walk along the path finds" (first: Step, rest: List<Step>) {
-  var samples = List<Sample>(), time = -3
-  for step in [first].list() + rest.first_items(6) {
-    time += step.gap
-    [j1, j2, j3, j4, j5, j6] = step.angles
-    samples.push(Sample { time, angles: [j1, j2, j3, j4, j5, j6], program: none, line: none })
-  }
-
+test "the events are those that a slow walk along the path finds" (first: Move, rest: List<Move>) {
+  samples = samples_of(first, rest)
   var expected = List<(Int, Int, Text)>()
   for joint in 1..=6 {
     for (kind, edge) in [("limit", 4), ("warning", 3)] {
@@ -147,13 +134,10 @@ test "the events are those that a slow walk along the path finds" (first: Step, 
     if direction == "enter" { expected.push((at, 5, "flip")) }
   }
 
-  small = Limits { min: -4, max: 4, margin: 1 }
-  arm = Arm { j1: small, j2: small, j3: small, j4: small, j5: small, j6: small, flip_band: 1 }
-  found = scan(arm, samples).map(event => {
-    Instant { whole, numerator, denominator } = event.time
+  found = scan(small_arm, samples).map(event => {
     Threshold { joint, kind, side, .. } = event.threshold
     what = if kind is :flip { "flip" } else { "{event.direction.name} {side.name} {kind.name}" }
-    (whole * ticks_per_step + numerator * ticks_per_step / denominator, Int(joint), what)
+    (in_ticks(event.time), Int(joint), what)
   })
 
   expect found.map(event => event.0).is_sorted()

@@ -1,23 +1,12 @@
-import ./arm { Kind, Limits }
+import ./arm { Kind }
 import ./crossing { Angle }
 import ./events { Scanner }
 import ./selection
-
-const limits = Limits { min: -4, max: 4, margin: 1 }
-
-const test_arm = Arm {
-  j1: limits,
-  j2: limits,
-  j3: limits,
-  j4: limits,
-  j5: limits,
-  j6: limits,
-  flip_band: 1,
-}
+import ./small_logs { Choice, Move, in_ticks, samples_of, small_arm, ticks_per_step }
 
 // Returns each stay, with the index of the sample that made it final, or else the log's size.
 fn track(samples: [Sample], merge: Merge) -> List<(Int, Stay)> {
-  var tracker = Tracker.new(test_arm, merge, samples[0]), found = List<(Int, Stay)>()
+  var tracker = Tracker.new(small_arm, merge, samples[0]), found = List<(Int, Stay)>()
   for index in 1..samples.size {
     for stay in tracker.advance(samples[index]) { found.push((index, stay)) }
   }
@@ -136,34 +125,7 @@ test "the earliest and latest times overflow nothing" {
     == ["sample 2: {last - 1} to {last - 1} (0), 1 at {last - 1}, 1 start"]
 }
 
-// The angles and gaps are few, so that samples often sit on an edge and stays often end together.
-type SmallAngle = Int where -5 <= it <= 5
-type Gap = Int where 1 <= it <= 3
 type SmallMerge = Int where 0 <= it <= 5
-type Choice = Int where 0 <= it <= 7
-data Move { gap: Gap, angles: [SmallAngle; 6], program: Choice }
-
-// The other choices keep the program, so that runs are long enough for visits to merge.
-const programs: List<Text?> = [none, "weld", "Weld"]
-
-fn samples_of(first: Move, rest: [Move], may_change: Bool = true) -> List<Sample> {
-  var samples = List<Sample>(), time = -3, program: Text? = "park"
-  for index, step in [first].list() + rest.first_items(6) {
-    time += step.gap
-    [j1, j2, j3, j4, j5, j6] = step.angles
-    if may_change and step.program < programs.size { program = programs[step.program] }
-    samples.push(Sample { time, angles: [j1, j2, j3, j4, j5, j6], program, line: index })
-  }
-
-  samples
-}
-
-// Every distance between two small angles divides this, so every crossing falls on a tick.
-const ticks_per_step = 2520
-
-fn in_ticks(time: Instant) -> Int {
-  time.whole * ticks_per_step + time.numerator * ticks_per_step / time.denominator
-}
 
 // A stay in the model. Its times and its margin are multiplied by `ticks_per_step`.
 data Modeled { start: Int, end: Int, time: Int, margin: Int, line: Int, visits: Int, is_low: Bool }
@@ -303,7 +265,7 @@ test "without merging, stays begin at the enter events after the first sample" (
   rest: List<Move>,
 ) {
   samples = samples_of(first, rest)
-  var scanner = Scanner.new(test_arm, samples[0])
+  var scanner = Scanner.new(small_arm, samples[0])
   entries = samples[1..]
     .flat_map(sample => scanner.advance(sample))
     .filter(
@@ -337,7 +299,7 @@ test "README.md's filter picks the stay of each moment when a program came too c
   written = if program is some(name) { "\"{name}\"" } else { "null" }
   saved = selection.parse("(program = {written} or changes > 0) and margin < {room}", :stays)
   picked = track(samples, merge).filter(found => selection.picks(saved, :stay(found.1)))
-  for zone in zones.of_arm(test_arm) {
+  for zone in zones.of_arm(small_arm) {
     for line, from in samples {
       if from.program != program { continue }
       to = samples.get(line + 1) else from

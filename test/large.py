@@ -1,12 +1,10 @@
 #!/usr/bin/env python3
 # Runs a long log through the built program, and compares every event with what Python's own
 # fractions give. The times count from 1970, and the last joint swings across its whole range.
-import csv
-import json
-import os
 import random
-import subprocess
 from fractions import Fraction
+
+from harness import check_pose, read_time, run_program, write_files
 
 SAMPLES = 300_000
 HUGE = 10**12
@@ -24,14 +22,7 @@ for index in range(SAMPLES):
     ]
     samples.append((time, angles, f"weld_{index // 1000}", index % 1000))
 
-with open("arm.json", "w") as file:
-    arm = {f"j{n}": dict(zip(["min", "max", "margin"], each)) for n, each in enumerate(limits, 1)}
-    json.dump({**arm, "flip_band": FLIP_BAND}, file)
-with open("filters", "w") as file:
-    file.write('joint != 2\nkind = "limit"\n')
-with open("log.csv", "w") as file:
-    file.write("time,j1,j2,j3,j4,j5,j6,program,line\n")
-    csv.writer(file).writerows([t, *angles, program, line] for t, angles, program, line in samples)
+write_files(limits, FLIP_BAND, 'joint != 2\nkind = "limit"\n', samples)
 
 # Each has a joint, a kind, a side, a margin, an angle, and whether a rising angle enters there.
 thresholds = [(5, "flip", "lower", FLIP_BAND, -FLIP_BAND, True)]
@@ -56,11 +47,8 @@ for (t0, start, program, line), (t1, end, _, _) in zip(samples, samples[1:]):
         expected.append((t0 + (t1 - t0) * share, cells, pose))
 expected.sort()
 
-command = [os.environ["PROGRAM"], "--arm", "arm.json", "--filters", "filters", "log.csv"]
-output = subprocess.run(command, check=True, capture_output=True, text=True).stdout
-rows = list(csv.reader(output.splitlines()))[1:]
+rows = run_program()
 assert len(rows) == len(expected) > 50_000, (len(rows), len(expected))
 for row, (time, cells, pose) in zip(rows, expected):
-    assert sum(map(Fraction, row[1].split("+"))) == time and row[2:9] == cells, (row, time, cells)
-    # Rounding moves an angle by up to a half, and floats by a thousandth more at the largest.
-    assert all(abs(int(a) - b) <= Fraction(501, 1000) for a, b in zip(row[9:], pose, strict=True))
+    assert read_time(row[1]) == time and row[2:9] == cells, (row, time, cells)
+    check_pose(row[9:], pose)

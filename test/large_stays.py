@@ -2,13 +2,11 @@
 # Runs a long log through the built program, and compares every stay with what Python's own
 # fractions give. The times count from 1970, and the last joint swings across its whole range.
 import bisect
-import csv
-import json
 import math
-import os
 import random
-import subprocess
 from fractions import Fraction
+
+from harness import check_pose, read_time, run_program, write_files
 
 SAMPLES = 100_000
 HUGE = 10**12
@@ -29,14 +27,7 @@ for index in range(SAMPLES):
         rng.randint(-HUGE, HUGE) if index % 20 == 19 else angles[5]
     ]
 
-with open("arm.json", "w") as file:
-    arm = {f"j{n}": dict(zip(["min", "max", "margin"], each)) for n, each in enumerate(limits, 1)}
-    json.dump({**arm, "flip_band": FLIP_BAND}, file)
-with open("filters", "w") as file:
-    file.write("joint != 2\nduration > 4000\nchanges = 1\n")
-with open("log.csv", "w") as file:
-    file.write("time,j1,j2,j3,j4,j5,j6,program,line\n")
-    csv.writer(file).writerows([t, *angles, program, line] for t, angles, program, line in samples)
+write_files(limits, FLIP_BAND, "joint != 2\nduration > 4000\nchanges = 1\n", samples)
 
 # Each has a joint, a kind, a side, its width, the angles at which a path is cut, and its room.
 zones = [(5, "flip", None, FLIP_BAND, [-FLIP_BAND, 0, FLIP_BAND], abs)]
@@ -110,13 +101,9 @@ for merge in [0, 4000, 3_600_000_000]:
             expected.append((order, [time, start, end], cells, pose))
     expected.sort()
 
-    command = [os.environ["PROGRAM"], "--stays", "--merge", str(merge), "-a", "arm.json"]
-    command += ["-f", "filters", "log.csv"]
-    output = subprocess.run(command, check=True, capture_output=True, text=True).stdout
-    rows = list(csv.reader(output.splitlines()))[1:]
+    rows = run_program("--stays", "--merge", str(merge))
     assert len(rows) == len(expected) > 30_000, (len(rows), len(expected))
     for row, (_, times, cells, pose) in zip(rows, expected):
-        assert [sum(map(Fraction, row[at].split("+"))) for at in (1, 8, 9)] == times, (row, times)
+        assert [read_time(row[at]) for at in (1, 8, 9)] == times, (row, times)
         assert row[2:8] + row[10:13] == cells, (row, cells)
-        # Rounding moves an angle by up to a half, and floats by a thousandth more at the largest.
-        assert all(abs(int(a) - b) <= 0.501 for a, b in zip(row[13:], pose, strict=True))
+        check_pose(row[13:], pose)

@@ -1,17 +1,9 @@
 // Turns one log's samples into events.
-import ./arm { Arm, Joint, Kind, Side, Threshold, joint_count }
-import ./crossing { Angle, Crossing, Direction, Point, Standing, Watch, line_meets }
+import ./arm { Arm, Joint, Kind, Side, Threshold }
+import ./crossing { Crossing, Direction, Standing, Watch, line_meets }
 import ./instant { Instant }
 import ./pose { Pose }
-
-// `program` and `line` are none while no program is running, as when the arm is jogged by hand.
-pub data Sample { time: Int, angles: [Angle; joint_count], program: Text?, line: Int? }
-
-pub fn Sample.point(self, joint: Joint) -> Point {
-  claim result.time == @time and result.angle == @angles[joint - 1]
-
-  Point { time: @time, angle: @angles[joint - 1] }
-}
+import ./samples { Sample, pose_at, running_at }
 
 pub data Event {
   threshold: Threshold,
@@ -299,13 +291,4 @@ fn event_of(threshold: Threshold, crossing: Crossing, start: Sample, end: Sample
     line: running.line,
     pose: pose_at(crossing.time, start, end),
   }
-}
-
-// A sample's program and line hold until the next sample's time.
-pub fn running_at(time: Instant, start: Sample, end: Sample) -> read Sample {
-  if time.whole < end.time { start } else { end }
-}
-
-pub inline fn pose_at(time: Instant, start: Sample, end: Sample) -> Pose {
-  Pose.of(start.angles).toward(Pose.of(end.angles), time.share_of(start.time, end.time))
 }

@@ -1,4 +1,5 @@
 import ./arm { Limits }
+import ./crossing { Angle }
 import ./small_logs { Move, in_ticks, samples_of, small_arm, ticks_per_step }
 
 const limits = Limits { min: -100, max: 100, margin: 20 }

@@ -1,7 +1,8 @@
 // Turns one log's samples into the kind of record that the run asked for.
 import ./arm { Arm }
-import ./events { Event, Sample, Scanner }
+import ./events { Event, Scanner }
 import ./record { Mode, Record }
+import ./samples { Sample }
 import ./stays { Merge, Stay, Tracker }
 
 // What to look for in each log. `merge` only matters to stays.

@@ -1,7 +1,7 @@
 // Reads a log's samples a line at a time, so that a log of any length can be scanned.
 import csv
 import ./crossing { Angle }
-import ./events { Sample }
+import ./samples { Sample }
 
 // A row's size includes its line ending.
 pub const max_row_bytes = 1 << 20

@@ -1,7 +1,7 @@
 // A small arm and short logs for it, which the slow models of events and of stays walk along.
 import ./arm { Arm, Limits }
-import ./events { Sample }
 import ./instant { Instant }
+import ./samples { Sample }
 
 const limits = Limits { min: -4, max: 4, margin: 1 }
 

@@ -3,9 +3,9 @@ part proofs/stays
 
 import ./arm { Arm, Joint, Kind, Side }
 import ./crossing { Point, line_meets }
-import ./events { Sample, pose_at, running_at }
 import ./instant { Fraction, Instant, in_order }
 import ./pose { Pose }
+import ./samples { Sample, pose_at, running_at }
 import ./zones { Share, Span, Zone }
 
 // The longest gap between two visits of one stay, in microseconds.

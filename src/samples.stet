@@ -1,0 +1,23 @@
+// The samples of a log, and what the arm is doing between two of them.
+import ./arm { Joint, joint_count }
+import ./crossing { Angle, Point }
+import ./instant { Instant }
+import ./pose { Pose }
+
+// `program` and `line` are none while no program is running, as when the arm is jogged by hand.
+pub data Sample { time: Int, angles: [Angle; joint_count], program: Text?, line: Int? }
+
+pub fn Sample.point(self, joint: Joint) -> Point {
+  claim result.time == @time and result.angle == @angles[joint - 1]
+
+  Point { time: @time, angle: @angles[joint - 1] }
+}
+
+// A sample's program and line hold until the next sample's time.
+pub fn running_at(time: Instant, start: Sample, end: Sample) -> read Sample {
+  if time.whole < end.time { start } else { end }
+}
+
+pub inline fn pose_at(time: Instant, start: Sample, end: Sample) -> Pose {
+  Pose.of(start.angles).toward(Pose.of(end.angles), time.share_of(start.time, end.time))
+}

@@ -53,11 +53,11 @@ pub fn Watch.new(boundary: Boundary, first: Point) -> Watch {
 }
 
 // Whether `time` is between two samples, and the straight line through them is at `angle` then.
-pub spec fn line_meets(start: Point, end: Point, angle: Int, time: Instant) -> Bool {
+pub spec fn line_meets(from: Point, to: Point, angle: Int, time: Instant) -> Bool {
   opaque
-  start.time * time.denominator <= time.scaled() <= end.time * time.denominator
-    and (end.angle - start.angle) * (time.scaled() - start.time * time.denominator)
-      == (angle - start.angle) * (end.time - start.time) * time.denominator
+  from.time * time.denominator <= time.scaled() <= to.time * time.denominator
+    and (to.angle - from.angle) * (time.scaled() - from.time * time.denominator)
+      == (angle - from.angle) * (to.time - from.time) * time.denominator
 }
 
 // Moves on to the next sample, and returns the crossing on the way there, if there is one.
@@ -113,21 +113,16 @@ table direction_of(before: Standing, after: Standing) -> Direction? {
 }
 
 // Returns the first moment at which the straight line through two samples is at `angle`.
-pub fn meeting_time(start: Point, end: Point, angle: Angle) -> Instant {
-  require start.time < end.time
-  require min(start.angle, end.angle) <= angle <= max(start.angle, end.angle)
-  claim line_meets(start, end, angle, result)
-  claim start.time <= result.whole and (result.whole < end.time or result.is_at(end.time))
-  claim result.is_at(start.time) == (angle == start.angle)
-  claim result.is_at(end.time) == (angle == end.angle and angle != start.angle)
+pub fn meeting_time(from: Point, to: Point, angle: Angle) -> Instant {
+  require from.time < to.time
+  require min(from.angle, to.angle) <= angle <= max(from.angle, to.angle)
+  claim line_meets(from, to, angle, result)
+  claim from.time <= result.whole and (result.whole < to.time or result.is_at(to.time))
+  claim result.is_at(from.time) == (angle == from.angle)
+  claim result.is_at(to.time) == (angle == to.angle and angle != from.angle)
 
-  if angle == start.angle { return Instant.at(start.time) }
-  Instant.between(
-    start.time,
-    end.time,
-    (angle - start.angle).abs(),
-    (end.angle - start.angle).abs(),
-  )
+  if angle == from.angle { return Instant.at(from.time) }
+  Instant.between(from.time, to.time, (angle - from.angle).abs(), (to.angle - from.angle).abs())
 }
 
 // Two steps in a row share a sample, but they never both report it: the second's crossing is

@@ -61,14 +61,14 @@ pub fn Scanner.new(arm: Arm, first: Sample) -> Scanner {
 
 // Whether the event's joint, moving straight between two samples, is exactly at the limit, warning
 // or edge that the event names, at the time that it gives.
-pub spec fn is_exact(event: Event, arm: Arm, start: Sample, end: Sample) -> Bool {
+pub spec fn is_exact(event: Event, arm: Arm, from: Sample, to: Sample) -> Bool {
   Threshold { joint, kind, side, .. } = event.threshold
-  line_meets(start.point(joint), end.point(joint), arm.angle_of(joint, kind, side), event.time)
+  line_meets(from.point(joint), to.point(joint), arm.angle_of(joint, kind, side), event.time)
 }
 
 // Whether the event has the program and line of the latest sample at or before its moment.
-pub spec fn is_labeled(event: Event, start: Sample, end: Sample) -> Bool {
-  latest = if event.time.is_at(end.time) { end } else { start }
+pub spec fn is_labeled(event: Event, from: Sample, to: Sample) -> Bool {
+  latest = if event.time.is_at(to.time) { to } else { from }
   event.program == latest.program and event.line == latest.line
 }
 
@@ -100,14 +100,14 @@ pub spec fn was_past(threshold: Threshold, samples: [Sample]) -> Bool {
 }
 
 // The event that a threshold makes between two samples, if any, by the rules in README.md and
-// NOTES.md. `earlier` has the log's samples before `start`.
-pub spec fn due(threshold: Threshold, earlier: [Sample], start: Sample, end: Sample) -> Direction? {
-  (from, to) = (depth_at(threshold, start), depth_at(threshold, end))
-  starts_on_it = earlier.size == 0 and from == 0
-  has_been_past = from > 0 or (from == 0 and was_past(threshold, earlier))
-  if to >= 0 and (from < 0 or starts_on_it) {
+// NOTES.md. `earlier` has the log's samples before `from`.
+pub spec fn due(threshold: Threshold, earlier: [Sample], from: Sample, to: Sample) -> Direction? {
+  (from_depth, to_depth) = (depth_at(threshold, from), depth_at(threshold, to))
+  starts_on_it = earlier.size == 0 and from_depth == 0
+  has_been_past = from_depth > 0 or (from_depth == 0 and was_past(threshold, earlier))
+  if to_depth >= 0 and (from_depth < 0 or starts_on_it) {
     :enter
-  } else if to < 0 and has_been_past and threshold.kind is not :flip {
+  } else if to_depth < 0 and has_been_past and threshold.kind is not :flip {
     :leave
   } else {
     none
@@ -268,12 +268,12 @@ proof fn entry_is_due(
   kind: Kind,
   side: Side,
   earlier: [Sample],
-  start: Sample,
-  end: Sample,
+  from: Sample,
+  to: Sample,
 ) {
-  require arm.reaches(joint, kind, side, start.angles[joint - 1], end.angles[joint - 1])
+  require arm.reaches(joint, kind, side, from.angles[joint - 1], to.angles[joint - 1])
   claim arm.is_placed_right(arm.threshold(joint, kind, side))
-  claim due(arm.threshold(joint, kind, side), earlier, start, end) == :enter
+  claim due(arm.threshold(joint, kind, side), earlier, from, to) == :enter
 }
 
 table is_event(kind: Kind, direction: Direction) -> Bool {
@@ -281,14 +281,14 @@ table is_event(kind: Kind, direction: Direction) -> Bool {
   _     | _      => true
 }
 
-fn event_of(threshold: Threshold, crossing: Crossing, start: Sample, end: Sample) -> Event {
-  running = running_at(crossing.time, start, end)
+fn event_of(threshold: Threshold, crossing: Crossing, from: Sample, to: Sample) -> Event {
+  running = running_at(crossing.time, from, to)
   Event {
     threshold,
     direction: crossing.direction,
     time: crossing.time,
     program: running.program,
     line: running.line,
-    pose: pose_at(crossing.time, start, end),
+    pose: pose_at(crossing.time, from, to),
   }
 }

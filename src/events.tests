@@ -71,15 +71,14 @@ test "an event belongs to the program line that was running" {
 
 test "an event has the whole arm's pose at that moment" {
   epoch = 1_800_000_000_000_000
-  start = Sample { time: epoch, angles: [0, 10, -30, 0, 50, 7], program: none, line: none }
-  end = Sample { ..start, time: epoch + 1, angles: [90, 20, 60, -1, 50, 7] }
-  expect scan(test_arm, [start, end]).map(event => event.pose.rounded())
-    == [[80, 19, 50, -1, 50, 7]]
+  from = Sample { time: epoch, angles: [0, 10, -30, 0, 50, 7], program: none, line: none }
+  to = Sample { ..from, time: epoch + 1, angles: [90, 20, 60, -1, 50, 7] }
+  expect scan(test_arm, [from, to]).map(event => event.pose.rounded()) == [[80, 19, 50, -1, 50, 7]]
 }
 
-test "a pose has the event's own joint right on its threshold" (start: Sample, end: Sample) {
-  if start.time >= end.time { return }
-  for event in scan(test_arm, [start, end]) {
+test "a pose has the event's own joint right on its threshold" (from: Sample, to: Sample) {
+  if from.time >= to.time { return }
+  for event in scan(test_arm, [from, to]) {
     expect event.pose.rounded()[event.threshold.joint - 1] == event.threshold.boundary.angle
   }
 }
@@ -91,11 +90,11 @@ fn walk_zone(samples: [Sample], joint: Int, depth: fn(Int) -> Int) -> List<(Int,
   var found = List<(Int, Text)>(), previous_time = 0
   var is_in = depth(samples[0].angles[joint - 1] * ticks_per_step) > 0, was_inside = is_in
   for index in 1..samples.size {
-    (start, end) = (samples[index - 1], samples[index])
-    speed = end.angles[joint - 1] - start.angles[joint - 1]
+    (from, to) = (samples[index - 1], samples[index])
+    speed = to.angles[joint - 1] - from.angles[joint - 1]
     for tick in 0..=ticks_per_step {
-      time = start.time * (ticks_per_step - tick) + end.time * tick
-      angle = start.angles[joint - 1] * ticks_per_step + speed * tick
+      time = from.time * (ticks_per_step - tick) + to.time * tick
+      angle = from.angles[joint - 1] * ticks_per_step + speed * tick
       now = depth(angle)
 
       // A joint that starts on the edge and moves straight away hasn't entered.

@@ -37,15 +37,15 @@ pub spec fn Instant.is_apart(self, later: Instant, gap: Int) -> Bool {
 
 pub fn Instant.at(time: Int) -> Instant { Instant { whole: time, numerator: 0, denominator: 1 } }
 
-// Returns the moment that's `part / total` of the way from `start` to `end`.
-pub fn Instant.between(start: Int, end: Int, part: Int, total: Denominator) -> Instant {
-  require start <= end, 0 <= part <= total
+// Returns the moment that's `part / total` of the way between `from` and `to`.
+pub fn Instant.between(from: Int, to: Int, part: Int, total: Denominator) -> Instant {
+  require from <= to, 0 <= part <= total
   claim result.denominator == total
-  claim result.scaled() == start * total + (end - start) * part
+  claim result.scaled() == from * total + (to - from) * part
 
-  elapsed = (i128(end) - start) * part
+  elapsed = (i128(to) - from) * part
   Instant {
-    whole: Int(start + elapsed / total),
+    whole: Int(from + elapsed / total),
     numerator: Int(elapsed % total),
     denominator: total,
   }
@@ -67,12 +67,12 @@ pub fn Instant.until(self, other: Instant) -> i128 {
   i128(other.whole) - @whole + Int(has_extra)
 }
 
-// Returns roughly how far this is from `start` to `end`, from 0 to 1. It subtracts before it
+// Returns roughly how far this is between `from` and `to`, from 0 to 1. It subtracts before it
 // rounds, since a float can't hold a fraction of a microsecond in a time that's counted from 1970.
-pub fn Instant.share_of(self, start: Int, end: Int) -> F64 {
-  require start < end
+pub fn Instant.share_of(self, from: Int, to: Int) -> F64 {
+  require from < to
 
-  (F64(i128(@whole) - start) + F64(@numerator) / F64(@denominator)) / F64(i128(end) - start)
+  (F64(i128(@whole) - from) + F64(@numerator) / F64(@denominator)) / F64(i128(to) - from)
 }
 
 // Writes "1500", or a sum in lowest terms such as "1333+1/3".

@@ -14,8 +14,8 @@ pub fn Pose.of(angles: [Angle; joint_count]) -> Pose {
   pose
 }
 
-// Returns the pose that's `share` of the way from this one to `end`.
-pub fn Pose.toward(self, end: Pose, share: F64) -> Pose { self + (end - self) * share }
+// Returns the pose that's `share` of the way from this one to `to`.
+pub fn Pose.toward(self, to: Pose, share: F64) -> Pose { self + (to - self) * share }
 
 // Rounds each angle to the log's own unit.
 pub fn Pose.rounded(self) -> List<Int> {

@@ -14,10 +14,10 @@ pub fn Sample.point(self, joint: Joint) -> Point {
 }
 
 // A sample's program and line hold until the next sample's time.
-pub fn running_at(time: Instant, start: Sample, end: Sample) -> read Sample {
-  if time.whole < end.time { start } else { end }
+pub fn running_at(time: Instant, from: Sample, to: Sample) -> read Sample {
+  if time.whole < to.time { from } else { to }
 }
 
-pub inline fn pose_at(time: Instant, start: Sample, end: Sample) -> Pose {
-  Pose.of(start.angles).toward(Pose.of(end.angles), time.share_of(start.time, end.time))
+pub inline fn pose_at(time: Instant, from: Sample, to: Sample) -> Pose {
+  Pose.of(from.angles).toward(Pose.of(to.angles), time.share_of(from.time, to.time))
 }

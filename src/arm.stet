@@ -109,7 +109,7 @@ pub spec fn Threshold.rank(self) -> Int { 6 * @joint + 2 * Int(@kind) + Int(@sid
 pub spec fn Arm.is_placed_right(self, threshold: Threshold) -> Bool {
   Threshold { joint, kind, side, margin, boundary } = threshold
   boundary.angle == @angle_of(joint, kind, side)
-    and (boundary.zone is :above) == if kind is :flip { side is :lower } else { side is :upper }
+    and (boundary.keep_out is :above) == if kind is :flip { side is :lower } else { side is :upper }
     and match kind {
       :limit => margin == 0
       :warning => margin == @limits(joint).margin and margin > 0
@@ -137,10 +137,10 @@ pub fn Arm.threshold(self, joint: Joint, kind: Kind, side: Side) -> Threshold {
 
   // Each edge of the flip band is watched by itself, as if all that's behind it were the band.
   boundary = match (kind, side) {
-    (:limit | :warning, :lower) => Boundary { angle: limits.min + margin, zone: :below }
-    (:limit | :warning, :upper) => Boundary { angle: limits.max - margin, zone: :above }
-    (:flip, :lower) => Boundary { angle: -margin, zone: :above }
-    (:flip, :upper) => Boundary { angle: margin, zone: :below }
+    (:limit | :warning, :lower) => Boundary { angle: limits.min + margin, keep_out: :below }
+    (:limit | :warning, :upper) => Boundary { angle: limits.max - margin, keep_out: :above }
+    (:flip, :lower) => Boundary { angle: -margin, keep_out: :above }
+    (:flip, :upper) => Boundary { angle: margin, keep_out: :below }
   }
 
   Threshold { joint, kind, side, margin, boundary }

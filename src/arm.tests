@@ -10,7 +10,9 @@ fn describe(file: Str, joint: Joint) -> Text {
   arm = Arm.read(file) catch e { return "{e}" }
   arm.thresholds()
     .filter(each => each.joint == joint)
-    .map(each => "{each.kind.name} {each.boundary.zone.name} {each.boundary.angle} ({each.margin})")
+    .map(
+      each => "{each.kind.name} {each.boundary.keep_out.name} {each.boundary.angle} ({each.margin})"
+    )
     .join(", ")
 }
 

@@ -7,29 +7,29 @@ pub type Angle = Int where -1_000_000_000_000 <= it <= 1_000_000_000_000
 // One joint's angle at one sample.
 pub data Point { time: Int, angle: Angle }
 
-// The edge of a zone that the joint should keep out of.
-pub data Boundary { angle: Angle, zone: Zone }
-pub type Zone = above | below
+// An angle that the joint shouldn't pass. The angles past it are those above it or those below it.
+pub data Boundary { angle: Angle, keep_out: KeepOut }
+pub type KeepOut = above | below
 
 pub type Direction = enter | leave
 pub data Crossing { time: Instant, direction: Direction }
 
 // Where the joint stands. A sample that's exactly on the boundary doesn't settle this by itself: a
-// joint is `touching` if it came from outside the zone, and still `past` if it came from inside.
+// joint is `touching` if it came from the safe side, and still `past` if it came from past it.
 pub type Standing = clear | touching | past
 
-// Returns how far an angle is inside the zone. That's 0 on the boundary, and negative outside.
+// Returns how far an angle is past the boundary. That's 0 on it, and negative on the safe side.
 pub fn Boundary.depth(self, angle: Angle) -> Int {
   claim result.abs() == (angle - @angle).abs()
-  claim (result > 0) == if @zone is :above { angle > @angle } else { angle < @angle }
+  claim (result > 0) == if @keep_out is :above { angle > @angle } else { angle < @angle }
 
-  match @zone {
+  match @keep_out {
     :above => angle - @angle
     :below => @angle - angle
   }
 }
 
-pub type Watch {
+pub type BoundaryWatch {
   pub readonly boundary: Boundary,
   pub readonly last: Point,
   pub readonly standing: Standing,
@@ -41,11 +41,11 @@ pub type Watch {
   }
 
 // A joint that starts exactly on the boundary is clear, since its entry has yet to be reported.
-pub fn Watch.new(boundary: Boundary, first: Point) -> Watch {
+pub fn BoundaryWatch.new(boundary: Boundary, first: Point) -> BoundaryWatch {
   claim result.boundary == boundary and result.last == first
   claim result.standing == if boundary.depth(first.angle) > 0 { :past } else { :clear }
 
-  Watch {
+  BoundaryWatch {
     boundary,
     last: first,
     standing: if boundary.depth(first.angle) > 0 { :past } else { :clear },
@@ -61,7 +61,7 @@ pub spec fn line_meets(from: Point, to: Point, angle: Int, time: Instant) -> Boo
 }
 
 // Moves on to the next sample, and returns the crossing on the way there, if there is one.
-pub fn Watch.advance(edit self, next: Point) -> Crossing? {
+pub fn BoundaryWatch.advance(edit self, next: Point) -> Crossing? {
   require @last.time < next.time
   claim @boundary == old @boundary and @last == next
   claim if result is some(crossing) { line_meets(old @last, next, @boundary.angle, crossing.time) }
@@ -76,7 +76,8 @@ pub fn Watch.advance(edit self, next: Point) -> Crossing? {
     crossing.time.is_at(next.time) and next.angle == @boundary.angle
   }
 
-  // A joint that gets to the boundary from outside, or goes right out from inside, is reported.
+  // A joint that gets to the boundary from the safe side, or comes right back from past it, is
+  // reported.
   claim if @boundary.depth(old @last.angle) < 0 <= @boundary.depth(next.angle) {
     result?.direction == :enter
   }
@@ -127,14 +128,14 @@ pub fn meeting_time(from: Point, to: Point, angle: Angle) -> Instant {
 
 // Two steps in a row share a sample, but they never both report it: the second's crossing is
 // strictly later than the first's. Steps that are further apart share no moment at all.
-pub proof fn reported_once(watch: Watch, second: Point, third: Point) {
+pub proof fn reported_once(watch: BoundaryWatch, second: Point, third: Point) {
   require watch.last.time < second.time < third.time
   claim if two_steps(watch, second, third) is (some(earlier), some(later)) {
     earlier.time.is_before(later.time)
   }
 }
 
-fn two_steps(watch: Watch, second: Point, third: Point) -> (Crossing?, Crossing?) {
+fn two_steps(watch: BoundaryWatch, second: Point, third: Point) -> (Crossing?, Crossing?) {
   require watch.last.time < second.time < third.time
 
   var moving = copy watch

@@ -1,6 +1,9 @@
 // Lists the crossings of an upper limit of 100, by angles that are sampled every 1,000 µs.
-fn crossings(angles: [Angle], boundary: Boundary = Boundary { angle: 100, zone: :above }) -> Text {
-  var watch = Watch.new(boundary, Point { time: 0, angle: angles[0] }), found = List<Text>()
+fn crossings(
+  angles: [Angle],
+  boundary: Boundary = Boundary { angle: 100, keep_out: :above },
+) -> Text {
+  var watch = BoundaryWatch.new(boundary, Point { time: 0, angle: angles[0] }), found = List<Text>()
   for index in 1..angles.size {
     if watch.advance(Point { time: 1000 * index, angle: angles[index] }) is some(crossing) {
       found.push("{crossing.direction.name} {crossing.time}")
@@ -12,7 +15,7 @@ fn crossings(angles: [Angle], boundary: Boundary = Boundary { angle: 100, zone: 
 
 test "a crossing's time is an exact fraction" {
   expect crossings([0, 300, 0]) == "enter 333+1/3, leave 1666+2/3"
-  expect crossings([0, -300, 0], Boundary { angle: -100, zone: :below })
+  expect crossings([0, -300, 0], Boundary { angle: -100, keep_out: :below })
     == "enter 333+1/3, leave 1666+2/3"
 }
 

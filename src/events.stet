@@ -1,6 +1,6 @@
 // Turns one log's samples into events.
 import ./arm { Arm, Joint, Kind, Side, Threshold }
-import ./crossing { Crossing, Direction, Standing, Watch, line_meets }
+import ./crossing { Crossing, Direction, Standing, BoundaryWatch, line_meets }
 import ./instant { Instant }
 import ./pose { Pose }
 import ./samples { Sample, pose_at, running_at }
@@ -14,7 +14,7 @@ pub data Event {
   pose: Pose,
 }
 
-data Watched { threshold: Threshold, watch: Watch }
+data Watched { threshold: Threshold, watch: BoundaryWatch }
 
 pub type Scanner {
   pub readonly arm: Arm,
@@ -53,7 +53,7 @@ pub fn Scanner.new(arm: Arm, first: Sample) -> Scanner {
 
   watched = arm.thresholds().map(threshold => Watched {
     threshold,
-    watch: Watch.new(threshold.boundary, first.point(threshold.joint)),
+    watch: BoundaryWatch.new(threshold.boundary, first.point(threshold.joint)),
   })
 
   Scanner { arm, last: first, earlier: proof_only([]), reported: proof_only([]), watched }
@@ -67,7 +67,7 @@ pub spec fn is_exact(event: Event, arm: Arm, from: Sample, to: Sample) -> Bool {
 }
 
 // Whether the event has the program and line of the latest sample at or before its moment.
-pub spec fn is_labeled(event: Event, from: Sample, to: Sample) -> Bool {
+pub spec fn has_right_program_and_line(event: Event, from: Sample, to: Sample) -> Bool {
   latest = if event.time.is_at(to.time) { to } else { from }
   event.program == latest.program and event.line == latest.line
 }
@@ -114,7 +114,7 @@ pub spec fn due(threshold: Threshold, earlier: [Sample], from: Sample, to: Sampl
   }
 }
 
-// Where a threshold's `Watch` stands after these samples.
+// Where a threshold's `BoundaryWatch` stands after these samples.
 spec fn standing_at(threshold: Threshold, earlier: [Sample], last: Sample) -> Standing {
   depth = depth_at(threshold, last)
   if depth > 0 or (depth == 0 and was_past(threshold, earlier)) {
@@ -169,7 +169,7 @@ pub fn Scanner.advance(edit self, next: Sample) -> List<Event> {
   claim result.all_distinct(event => event.threshold.rank())
 
   claim is_in_order(result)
-  claim every event in result { is_labeled(event, old @last, next) }
+  claim every event in result { has_right_program_and_line(event, old @last, next) }
 
   // A joint that was on the threshold already, as at the start of a log, crosses it right then.
   claim every event in result {
@@ -203,7 +203,7 @@ pub fn Scanner.advance(edit self, next: Sample) -> List<Event> {
 
     invariant every event in events {
       is_exact(event, @arm, @last, next)
-        and is_labeled(event, @last, next)
+        and has_right_program_and_line(event, @last, next)
         and @arm.is_placed_right(event.threshold)
         and due(event.threshold, @earlier, @last, next) == event.direction
     }

@@ -8,7 +8,7 @@ import ./stays { Stay }
 import ./zones { Span, Zone }
 
 fn event_at(time: Instant) -> Event {
-  boundary = Boundary { angle: 100, zone: :above }
+  boundary = Boundary { angle: 100, keep_out: :above }
   Event {
     threshold: Threshold { joint: 4, kind: :limit, side: :upper, margin: 0, boundary },
     direction: :enter,

@@ -166,7 +166,7 @@ spec fn has_change(steps: [Step], after: Int, until: Int) -> Bool {
 
 // Whether the stay has counted each change of program after its start, up to `until`, and if there
 // was none, whether its own program ran all that time.
-spec fn is_labeled(stay: Stay, until: Int, steps: [Step]) -> Bool {
+spec fn has_right_programs(stay: Stay, until: Int, steps: [Step]) -> Bool {
   opaque
   stay.changes == count_changes(steps, stay.span.start.whole, until)
     and (stay.changes > 0 or ran_alone(stay.program, stay.span.start, until, steps))
@@ -248,7 +248,7 @@ spec fn is_due(span: Span, steps: [Step], merge: Merge) -> Bool {
 }
 
 // One zone, and its stay that isn't final yet.
-type Watch {
+type ZoneWatch {
   zone: Zone,
   merge: Merge,
   pending: Stay?,
@@ -281,7 +281,7 @@ spec fn spans_of(pending: Stay?) -> [Span] {
   if pending is some(stay) { [stay.span] } else { [] }
 }
 
-spec fn Watch.spans(self) -> [Span] { @finished + spans_of(@pending) }
+spec fn ZoneWatch.spans(self) -> [Span] { @finished + spans_of(@pending) }
 
 // Whether a zone's pending stay is up to date with the latest sample.
 spec fn is_pending(zone: Zone, merge: Merge, pending: Stay?, last: Sample) -> Bool {
@@ -296,7 +296,7 @@ spec fn is_pending(zone: Zone, merge: Merge, pending: Stay?, last: Sample) -> Bo
 // Whether a pending stay's changes and program are up to date. Once the program has changed, the
 // stay only goes on while the joint is in the zone.
 spec fn is_current(stay: Stay, steps: [Step]) -> Bool {
-  is_labeled(stay, latest(steps), steps)
+  has_right_programs(stay, latest(steps), steps)
     and stay.span.start.ceiling() <= latest(steps)
     and stay.span.start.whole <= stay.span.end.whole <= latest(steps)
     and (stay.changes > 0) == has_change(steps, stay.span.start.whole, latest(steps))
@@ -312,12 +312,12 @@ spec fn may_end_at(pending: Stay?, now: Int, end: Instant) -> Bool {
   now <= end.whole or (pending is some(stay) and stay.span.end == end)
 }
 
-fn Watch.new(zone: Zone, merge: Merge, first: Sample) -> Watch {
+fn ZoneWatch.new(zone: Zone, merge: Merge, first: Sample) -> ZoneWatch {
   claim result.zone == zone and result.merge == merge and result.finished.size == 0
   claim result.steps == [Step { from: first, to: first }]
 
   visit = visit_in(zone, first, first)
-  Watch {
+  ZoneWatch {
     zone,
     merge,
     pending: visit.map(span => Stay.new(zone, span, first, first)),
@@ -328,7 +328,7 @@ fn Watch.new(zone: Zone, merge: Merge, first: Sample) -> Watch {
 
 // Follows the joint from one sample to the next, and returns the stays that become final.
 // `is_change` says whether the program changes at `to`.
-fn Watch.advance(edit self, from: Sample, to: Sample, is_change: Bool) -> List<Stay> {
+fn ZoneWatch.advance(edit self, from: Sample, to: Sample, is_change: Bool) -> List<Stay> {
   proved require from == @steps[@steps.size - 1].to and from.time < to.time
   proved require is_change == (from.program != to.program)
   claim @zone == old @zone and @merge == old @merge and @steps == old @steps + [Step { from, to }]
@@ -431,17 +431,17 @@ fn visit_in(zone: Zone, from: Sample, to: Sample) -> Span? {
 }
 
 // Whether this zone's next row might yet come before that stay's.
-fn Watch.holds_up(self, stay: Stay) -> Bool {
+fn ZoneWatch.holds_up(self, stay: Stay) -> Bool {
   @pending is some(pending) and not stay.comes_before(pending)
 }
 
 // Returns the stay that's left when the log ends with the sample `last`.
-fn Watch.finish(self, last: Sample) -> Stay? {
+fn ZoneWatch.finish(self, last: Sample) -> Stay? {
   claim (result is none) == (@pending is none)
   claim if result is some(stay) {
     stay.zone == @zone
       and @pending?.span == stay.span
-      and is_labeled(stay, stay.span.end.whole, @steps)
+      and has_right_programs(stay, stay.span.end.whole, @steps)
   }
 
   stay = try @pending
@@ -456,7 +456,7 @@ pub type Tracker {
   pub readonly last: Sample,
   pub readonly steps: ProofOnly<List<Step>>,     // the whole log so far
   pub readonly reported: ProofOnly<List<Stay>>,  // all that `advance` has returned
-  watches: List<Watch>,
+  watches: List<ZoneWatch>,
   // Final stays that wait for their turn. Only one that went on across a change of program has to,
   // and it's given by the next change, so there's at most one for each zone.
   held: List<Stay>,
@@ -492,7 +492,7 @@ pub type Tracker {
 
 // Whether a stay is over by the latest sample, with its changes and its program right.
 spec fn is_closed(stay: Stay, steps: [Step]) -> Bool {
-  stay.span.end.whole < latest(steps) and is_labeled(stay, stay.span.end.whole, steps)
+  stay.span.end.whole < latest(steps) and has_right_programs(stay, stay.span.end.whole, steps)
 }
 
 spec fn has_stay(stays: [Stay], zone: Zone, span: Span) -> Bool {
@@ -529,7 +529,7 @@ pub fn Tracker.new(arm: Arm, merge: Merge, first: Sample) -> Tracker {
     last: first,
     steps: proof_only([Step { from: first, to: first }]),
     reported: proof_only([]),
-    watches: zones.of_arm(arm).map(zone => Watch.new(zone, merge, first)),
+    watches: zones.of_arm(arm).map(zone => ZoneWatch.new(zone, merge, first)),
     held: [],
   }
 }
@@ -669,7 +669,7 @@ pub fn Tracker.finish(self) -> List<Stay> {
     }
 
     invariant has_no_ties(left)
-    invariant every stay in left { is_labeled(stay, stay.span.end.whole, @steps) }
+    invariant every stay in left { has_right_programs(stay, stay.span.end.whole, @steps) }
 
     if watch.finish(@last) is some(stay) { left.push(stay) }
   }

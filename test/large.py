@@ -33,9 +33,9 @@ for joint, (low, high, margin) in enumerate(limits, 1):
         thresholds.append((joint, kind, "upper", room, high - room, True))
 
 expected = []
-for (t0, start, program, line), (t1, end, _, _) in zip(samples, samples[1:]):
+for (t0, angles0, program, line), (t1, angles1, _, _) in zip(samples, samples[1:]):
     for joint, kind, side, room, angle, rising_enters in thresholds:
-        a0, a1 = start[joint - 1], end[joint - 1]
+        a0, a1 = angles0[joint - 1], angles1[joint - 1]
         if (a0 < angle) == (a1 < angle):
             continue
         direction = "enter" if (a1 > a0) == rising_enters else "leave"
@@ -43,7 +43,7 @@ for (t0, start, program, line), (t1, end, _, _) in zip(samples, samples[1:]):
             continue
         share = Fraction(angle - a0, a1 - a0)
         cells = [str(cell) for cell in (joint, kind, side, direction, room, program, line)]
-        pose = [a + (b - a) * share for a, b in zip(start, end)]
+        pose = [a + (b - a) * share for a, b in zip(angles0, angles1)]
         expected.append((t0 + (t1 - t0) * share, cells, pose))
 expected.sort()
 

@@ -40,9 +40,9 @@ for joint, (low, high, margin) in enumerate(limits, 1):
 # Lists a joint's samples and the moments between them at one of `cuts`, as a time, an angle and the
 # latest sample's index. From one to the next, a joint is wholly in or out, and its room is straight.
 def corners(joint, cuts):
-    for index, (t0, start, _, _) in enumerate(samples):
-        t1, end, _, _ = samples[min(index + 1, SAMPLES - 1)]
-        a0, a1 = start[joint - 1], end[joint - 1]
+    for index, (t0, angles0, _, _) in enumerate(samples):
+        t1, angles1, _, _ = samples[min(index + 1, SAMPLES - 1)]
+        a0, a1 = angles0[joint - 1], angles1[joint - 1]
         yield t0, a0, index
         for cut in cuts if a0 < a1 else reversed(cuts):
             if a0 < cut < a1 or a1 < cut < a0:

@@ -123,7 +123,7 @@ proof fn stays_settled(zone: Zone, span: Span, steps: [Step], step: Step, merge:
 }
 
 // Stays fall due in the order of their ends, so none is due that waits behind a pending one.
-proof fn held_are_not_due(watches: [Watch], held: [Stay], steps: [Step], merge: Merge) {
+proof fn held_are_not_due(watches: [ZoneWatch], held: [Stay], steps: [Step], merge: Merge) {
   require every watch in watches { watch.merge == merge and watch.steps == steps }
   require is_in_order(held), held.size > 0, any watch in watches { watch.holds_up(held[0]) }
   claim every stay in held { not is_due(stay.span, steps, merge) }
@@ -223,7 +223,7 @@ proof fn stays_closed(stay: Stay, steps: [Step], step: Step) {
 
 proof fn labeled_to_end(stay: Stay, steps: [Step]) {
   require is_current(stay, steps)
-  claim is_labeled(stay, stay.span.end.whole, steps)
+  claim has_right_programs(stay, stay.span.end.whole, steps)
 }
 
 proof fn closed_at_end(stay: Stay, steps: [Step], step: Step) {
@@ -269,7 +269,7 @@ proof fn label_follows(earlier: Stay?, stay: Stay, steps: [Step], step: Step) {
 }
 
 proof fn no_program_is_hidden(stay: Stay, steps: [Step]) {
-  require is_labeled(stay, stay.span.end.whole, steps), is_timely(steps)
+  require has_right_programs(stay, stay.span.end.whole, steps), is_timely(steps)
   claim stay.changes == count_changes(steps, stay.span.start.whole, stay.span.end.whole)
   claim hides_no_program(stay, steps)
 

@@ -1,4 +1,4 @@
-// Lemmas for stays.stet.
+// Lemmas for the claims about stays.
 part of stays
 
 proof fn covered_by_new(zone: Zone, spans: [Span], visit: Span, steps: [Step], step: Step) {

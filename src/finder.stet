@@ -42,7 +42,7 @@ pub fn Finder.new(search: Search, first: Sample) -> Finder {
   }
 }
 
-// Moves on to the next sample, and returns the records that it settles.
+// Moves on to the next sample, and returns the records that are ready to print.
 pub fn Finder.advance(edit self, next: Sample) -> Found {
   claim if old self is :events(_) {
     Scanner.advance(next: next) called
@@ -63,7 +63,7 @@ pub fn Finder.advance(edit self, next: Sample) -> Found {
   }
 }
 
-// Returns the records that only the end of the log settles.
+// Returns the records that are left at the end of the log.
 pub fn Finder.finish(self) -> Found {
   claim if self is :stays(_) { Tracker.finish called } else { result is :events([]) }
   claim every Tracker.finish(_) returned left { identical(result, :stays(left)) }

@@ -101,7 +101,7 @@ fn each_line<E>(log: cli.FileOrDash, handle: fn([u8]) fails E) {
   }
 }
 
-// Prints each of a log's picked records, as soon as it's settled.
+// Prints each of a log's picked records, as soon as it's ready.
 fn scan_log(log: cli.FileOrDash, search: Search, saved: [Saved], filters: cli.File) {
   claim if succeeds { selection.picks never failed }
   claim if each_line failed _ or io.Reader.next failed _ { fails }

@@ -78,8 +78,9 @@ fn Stay.extend(edit self, visit: Span, from: Sample, to: Sample) {
   }
 }
 
-// Whether a stay that ends at `end` is over by the sample at `now`, with no time left to merge.
-fn is_final(end: Instant, now: Int, merge: Merge) -> Bool {
+// Whether `now` is later than `end`, and so much later that a visit which starts after it is too
+// far from `end` to merge.
+fn has_merge_run_out(end: Instant, now: Int, merge: Merge) -> Bool {
   claim result
     == (end.is_apart(Instant.at(now), 0) and end.scaled() <= (now - merge) * end.denominator)
 

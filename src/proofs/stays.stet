@@ -87,20 +87,20 @@ proof fn one_more_step(steps: [Step], step: Step) {
   }
 }
 
-// No visit that begins after a stay is settled could have joined it.
-proof fn settled_is_apart(span: Span, steps: [Step], step: Step, start: Instant, merge: Merge) {
-  require is_settled(span, steps, merge), is_timely(steps)
+// No visit that begins after a stay is final could have joined it.
+proof fn final_is_apart(span: Span, steps: [Step], step: Step, start: Instant, merge: Merge) {
+  require is_final(span, steps, merge), is_timely(steps)
   require latest(steps) <= start.whole, not start.is_at(latest(steps))
   claim is_too_late(span, start, steps + [step], merge)
 }
 
-// A stay is settled once a visit has begun that's too late to join it.
-proof fn apart_is_settled(zone: Zone, span: Span, visit: Span, steps: [Step], merge: Merge) {
+// A stay is final once a visit has begun that's too late to join it.
+proof fn apart_is_final(zone: Zone, span: Span, visit: Span, steps: [Step], merge: Merge) {
   require is_too_late(span, visit.start, steps, merge),
     is_real(zone, visit, steps),
     is_timely(steps)
   require visit.end.is_at(latest(steps)) or visit.end.whole < latest(steps)
-  claim is_settled(span, steps, merge) and span.end.is_before(visit.end)
+  claim is_final(span, steps, merge) and span.end.is_before(visit.end)
 
   in_order(visit.start.exact(), visit.time.exact(), visit.end.exact())
   in_order(visit.start.exact(), visit.end.exact(), Instant.at(latest(steps)).exact())
@@ -113,33 +113,33 @@ proof fn wholes_in_order(a: Instant, b: Instant) {
   claim if a.whole < b.whole { a.is_before(b) }
 }
 
-// A later sample does nothing to a stay that's settled.
-proof fn stays_settled(zone: Zone, span: Span, steps: [Step], step: Step, merge: Merge) {
-  require is_settled(span, steps, merge), latest(steps) == step.from.time < step.to.time
+// A later sample does nothing to a stay that's final.
+proof fn remains_final(zone: Zone, span: Span, steps: [Step], step: Step, merge: Merge) {
+  require is_final(span, steps, merge), latest(steps) == step.from.time < step.to.time
   require is_timely(steps)
   require is_real(zone, span, steps), starts_in_one_run(zone, span, steps)
-  claim span.end.whole < latest(steps) and is_settled(span, steps + [step], merge)
+  claim span.end.whole < latest(steps) and is_final(span, steps + [step], merge)
   claim is_real(zone, span, steps + [step]) and starts_in_one_run(zone, span, steps + [step])
 }
 
-// Stays fall due in the order of their ends, so none is due that waits behind a pending one.
-proof fn held_are_not_due(watches: [ZoneWatch], held: [Stay], steps: [Step], merge: Merge) {
+// A stay that ends later never has to be reported sooner, so those behind a pending one may wait.
+proof fn held_may_wait(watches: [ZoneWatch], held: [Stay], steps: [Step], merge: Merge) {
   require every watch in watches { watch.merge == merge and watch.steps == steps }
   require is_in_order(held), held.size > 0, any watch in watches { watch.holds_up(held[0]) }
-  claim every stay in held { not is_due(stay.span, steps, merge) }
+  claim every stay in held { not must_be_reported(stay.span, steps, merge) }
 
   if watches.first_where(watch => watch.holds_up(held[0])) is some(watch)
       and watch.pending is some(pending) {
-    due_in_order(pending.span, held[0].span, steps, merge)
+    deadlines_in_order(pending.span, held[0].span, steps, merge)
 
     // The rest end no sooner than the first.
-    prove every stay in held { not is_due(stay.span, steps, merge) }
+    prove every stay in held { not must_be_reported(stay.span, steps, merge) }
   }
 }
 
-proof fn due_in_order(span: Span, later: Span, steps: [Step], merge: Merge) {
-  claim if is_due(later, steps, merge) and not later.end.is_before(span.end) {
-    is_due(span, steps, merge)
+proof fn deadlines_in_order(span: Span, later: Span, steps: [Step], merge: Merge) {
+  claim if must_be_reported(later, steps, merge) and not later.end.is_before(span.end) {
+    must_be_reported(span, steps, merge)
   }
 }
 
@@ -216,24 +216,24 @@ proof fn counts_any(steps: [Step], after: Int, until: Int) {
   claim (count_changes(steps, after, until) > 0) == has_change(steps, after, until)
 }
 
-proof fn stays_closed(stay: Stay, steps: [Step], step: Step) {
-  require is_closed(stay, steps), latest(steps) == step.from.time < step.to.time
-  claim is_closed(stay, steps + [step])
+proof fn programs_remain_right(stay: Stay, steps: [Step], step: Step) {
+  require ended_with_right_programs(stay, steps), latest(steps) == step.from.time < step.to.time
+  claim ended_with_right_programs(stay, steps + [step])
 }
 
-proof fn labeled_to_end(stay: Stay, steps: [Step]) {
-  require is_current(stay, steps)
+proof fn programs_right_to_end(stay: Stay, steps: [Step]) {
+  require has_right_programs_so_far(stay, steps)
   claim has_right_programs(stay, stay.span.end.whole, steps)
 }
 
-proof fn closed_at_end(stay: Stay, steps: [Step], step: Step) {
-  require is_current(stay, steps), stay.span.end.whole < latest(steps)
+proof fn programs_right_once_ended(stay: Stay, steps: [Step], step: Step) {
+  require has_right_programs_so_far(stay, steps), stay.span.end.whole < latest(steps)
   require latest(steps) == step.from.time < step.to.time
-  claim is_closed(stay, steps + [step])
+  claim ended_with_right_programs(stay, steps + [step])
 }
 
 // `stay` is a watch's stay after one more step, and either goes on from `earlier` or is new.
-proof fn label_follows(earlier: Stay?, stay: Stay, steps: [Step], step: Step) {
+proof fn programs_follow_step(earlier: Stay?, stay: Stay, steps: [Step], step: Step) {
   require is_timely(steps), steps.last()?.to == step.from, step.from.time < step.to.time
 
   spec (start, end) = (stay.span.start, stay.span.end)
@@ -248,7 +248,7 @@ proof fn label_follows(earlier: Stay?, stay: Stay, steps: [Step], step: Step) {
         or stay.program == step.to.program and end.whole == step.to.time)
   } else {
     earlier is some(was)
-      and is_current(was, steps)
+      and has_right_programs_so_far(was, steps)
       and was.span.start == start
       and was.span.end.whole <= end.whole
       and stay.changes == was.changes + added
@@ -257,9 +257,9 @@ proof fn label_follows(earlier: Stay?, stay: Stay, steps: [Step], step: Step) {
         or stay.program == step.to.program and end.whole == step.to.time)
   }
 
-  claim if end.whole < step.to.time { is_closed(stay, steps + [step]) }
+  claim if end.whole < step.to.time { ended_with_right_programs(stay, steps + [step]) }
   claim if end.whole == step.to.time or not (is_change or stay.changes > 0) {
-    is_current(stay, steps + [step])
+    has_right_programs_so_far(stay, steps + [step])
   }
 
   counts_any(steps, start.whole, step.from.time)

@@ -91,9 +91,13 @@ spec fn hides_nothing(zone: Zone, span: Span, steps: [Step]) -> Bool {
 
 // Which visits merge
 
-// Whether no visit but the span's first starts after the last sample of the run in which it began.
-// From that sample on, each one in the span finds the joint in the zone, and from the change on,
-// not just arriving.
+// Whether a span took in no new visit after the last sample of the run in which it began.
+//
+// A span doesn't list its visits, so this looks at the steps from that sample on. Those are the
+// steps by whose end the program has changed. A new visit would show in one of them in one of two
+// ways:
+// - The span goes on after `from`, though the joint is out of the zone there.
+// - The span includes `to`, though the joint is out of the zone there, or has only just come back.
 spec fn starts_in_one_run(zone: Zone, span: Span, steps: [Step]) -> Bool {
   opaque
   every step in steps {
@@ -146,9 +150,9 @@ spec fn ran_alone(program: Text?, start: Instant, until: Int, steps: [Step]) -> 
   }
 }
 
-// Whether a pending stay's changes and program are up to date. Once the program has changed, the
+// Whether a pending stay's changes and program are right so far. Once the program has changed, the
 // stay only goes on while the joint is in the zone.
-spec fn is_current(stay: Stay, steps: [Step]) -> Bool {
+spec fn has_right_programs_so_far(stay: Stay, steps: [Step]) -> Bool {
   has_right_programs(stay, latest(steps), steps)
     and stay.span.start.ceiling() <= latest(steps)
     and stay.span.start.whole <= stay.span.end.whole <= latest(steps)
@@ -160,8 +164,8 @@ spec fn is_current(stay: Stay, steps: [Step]) -> Bool {
     }
 }
 
-// Whether a stay is over by the latest sample, with its changes and its program right.
-spec fn is_closed(stay: Stay, steps: [Step]) -> Bool {
+// Whether a stay ended before the latest sample, with its changes and its program right.
+spec fn ended_with_right_programs(stay: Stay, steps: [Step]) -> Bool {
   stay.span.end.whole < latest(steps) and has_right_programs(stay, stay.span.end.whole, steps)
 }
 
@@ -180,16 +184,18 @@ spec fn hides_no_program(stay: Stay, steps: [Step]) -> Bool {
 
 // When a stay is reported, and in what order
 
-// Whether no later sample could change a stay, so that it may be given.
-spec fn is_settled(span: Span, steps: [Step], merge: Merge) -> Bool {
-  is_final(span.end, latest(steps), merge)
+// Whether no later sample could change a stay, so that it may be reported. NOTES.md calls it
+// final too.
+spec fn is_final(span: Span, steps: [Step], merge: Merge) -> Bool {
+  has_merge_run_out(span.end, latest(steps), merge)
     or (span.end.whole < latest(steps) and has_change(steps, span.start.whole, latest(steps)))
 }
 
-// Whether a stay has to have been given. That's as soon as it's settled, unless it went on across a
-// change of program.
-spec fn is_due(span: Span, steps: [Step], merge: Merge) -> Bool {
-  is_final(span.end, latest(steps), merge) or has_change(steps, span.end.whole, latest(steps))
+// Whether a stay has to have been reported by the latest sample. That's as soon as it's final,
+// unless it went on across a change of program.
+spec fn must_be_reported(span: Span, steps: [Step], merge: Merge) -> Bool {
+  has_merge_run_out(span.end, latest(steps), merge)
+    or has_change(steps, span.end.whole, latest(steps))
 }
 
 // Whether a stay of this zone that isn't final at `now` could end at `end`.
@@ -225,13 +231,15 @@ spec fn spans_of(pending: Stay?) -> [Span] {
 
 spec fn ZoneWatch.spans(self) -> [Span] { @finished + spans_of(@pending) }
 
-// Whether a zone's pending stay is up to date with the latest sample.
-spec fn is_pending(zone: Zone, merge: Merge, pending: Stay?, last: Sample) -> Bool {
+// Whether a zone's pending stay agrees with the latest sample. If the joint is in the zone, there
+// is one, and it ends at that sample. Otherwise any that there is ended sooner, and could still
+// merge.
+spec fn matches_last_sample(zone: Zone, merge: Merge, pending: Stay?, last: Sample) -> Bool {
   is_inside = zone.has(last.angles[zone.joint - 1])
   stay = pending else return not is_inside
   stay.zone == zone
     and stay.span.start.whole <= stay.span.end.whole
-    and not is_final(stay.span.end, last.time, merge)
+    and not has_merge_run_out(stay.span.end, last.time, merge)
     and if is_inside { stay.span.end.is_at(last.time) } else { stay.span.end.whole < last.time }
 }
 

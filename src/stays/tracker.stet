@@ -9,7 +9,7 @@ pub type Tracker {
   pub readonly reported: ProofOnly<List<Stay>>,  // all that `advance` has returned
   watches: List<ZoneWatch>,
   // Final stays that wait for their turn. Only one that went on across a change of program has to,
-  // and it's given by the next change, so there's at most one for each zone.
+  // and it's reported by the next change, so there's at most one for each zone.
   held: List<Stay>,
 }
   claim @steps.size > 0 and @steps[@steps.size - 1].to == @last
@@ -38,8 +38,9 @@ pub type Tracker {
       and (every later in @held { stay.comes_before(later) })
       and every watch in @watches { not watch.holds_up(stay) }
   }
-  claim every stay in @held { not is_due(stay.span, @steps, @merge) }
-  claim is_timely(@steps) and every stay in @reported + @held { is_closed(stay, @steps) }
+  claim every stay in @held { not must_be_reported(stay.span, @steps, @merge) }
+  claim is_timely(@steps)
+    and every stay in @reported + @held { ended_with_right_programs(stay, @steps) }
 
 pub fn Tracker.new(arm: Arm, merge: Merge, first: Sample) -> Tracker {
   claim result.arm == arm and result.merge == merge and result.last == first
@@ -64,15 +65,15 @@ pub fn Tracker.advance(edit self, next: Sample) -> List<Stay> {
   claim @steps == old @steps + [Step { from: old @last, to: next }]
   claim identical(@reported, old @reported + result)
 
-  // No stay is given before it's settled, or after it was due.
+  // No stay is reported before it's final, or later than it must be.
   claim every stay in result {
-    is_settled(stay.span, @steps, @merge) and not is_due(stay.span, old @steps, @merge)
+    is_final(stay.span, @steps, @merge) and not must_be_reported(stay.span, old @steps, @merge)
   }
 
   prove every stay in @reported + @held {
-    is_closed(stay, @steps + [Step { from: @last, to: next }])
+    ended_with_right_programs(stay, @steps + [Step { from: @last, to: next }])
   } by {
-    stays_closed(stay, @steps, Step { from: @last, to: next })
+    programs_remain_right(stay, @steps, Step { from: @last, to: next })
   }
 
   is_change = next.program != @last.program
@@ -101,8 +102,11 @@ pub fn Tracker.advance(edit self, next: Sample) -> List<Stay> {
       any each in @watches { each.zone == stay.zone and each.finished.has(stay.span) }
     }
 
-    invariant every stay in finished { not is_due(stay.span, @steps, @merge) }
-    invariant every stay in finished { is_closed(stay, @steps + [Step { from: @last, to: next }]) }
+    invariant every stay in finished { not must_be_reported(stay.span, @steps, @merge) }
+    invariant every stay in finished {
+      ended_with_right_programs(stay, @steps + [Step { from: @last, to: next }])
+    }
+
     invariant every earlier in @reported {
       every stay in finished { earlier.comes_before(stay) }
     }
@@ -122,7 +126,7 @@ pub fn Tracker.advance(edit self, next: Sample) -> List<Stay> {
 
   if finished.find_where(stay => @watches.any(watch => watch.holds_up(stay))) is some(first_held) {
     @held = finished.split_off(first_held)
-    proof held_are_not_due(@watches, @held, @steps + [Step { from: @last, to: next }], @merge)
+    proof held_may_wait(@watches, @held, @steps + [Step { from: @last, to: next }], @merge)
   }
 
   proof split_keeps_stays(@reported, sorted, finished, @held)
@@ -135,7 +139,7 @@ pub fn Tracker.advance(edit self, next: Sample) -> List<Stay> {
 // Returns the stays that are left at the end of the log, in order.
 pub fn Tracker.finish(self) -> List<Stay> {
   claim is_in_order(@reported + result)
-  claim every stay in result { not is_due(stay.span, @steps, @merge) }
+  claim every stay in result { not must_be_reported(stay.span, @steps, @merge) }
 
   // Every moment in a zone lies in one of that zone's stays.
   claim every joint: Joint, kind: Kind, side: Side {
@@ -185,7 +189,7 @@ pub fn Tracker.finish(self) -> List<Stay> {
       }
     }
 
-    invariant every stay in left { not is_due(stay.span, @steps, @merge) }
+    invariant every stay in left { not must_be_reported(stay.span, @steps, @merge) }
     invariant every earlier in @reported {
       every stay in left { earlier.comes_before(stay) }
     }

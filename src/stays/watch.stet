@@ -12,18 +12,18 @@ type ZoneWatch {
   claim @steps.size > 0 and is_timely(@steps)
   claim covers_all(@zone, @finished + spans_of(@pending), @steps)
   claim every span in @finished {
-    is_real(@zone, span, @steps) and is_settled(span, @steps, @merge)
+    is_real(@zone, span, @steps) and is_final(span, @steps, @merge)
   }
   claim every a in @finished {
     every b in @finished { a == b or are_apart(a, b, @steps, @merge) }
   }
   claim every span in @finished { starts_in_one_run(@zone, span, @steps) }
-  claim is_pending(@zone, @merge, @pending, @steps[@steps.size - 1].to)
+  claim matches_last_sample(@zone, @merge, @pending, @steps[@steps.size - 1].to)
   claim if @pending is some(stay) {
     is_real(@zone, stay.span, @steps)
       and starts_in_one_run(@zone, stay.span, @steps)
-      and is_current(stay, @steps)
-      and not is_due(stay.span, @steps, @merge)
+      and has_right_programs_so_far(stay, @steps)
+      and not must_be_reported(stay.span, @steps, @merge)
   }
   claim if @pending is some(stay) {
     every span in @finished {
@@ -54,11 +54,11 @@ fn ZoneWatch.advance(edit self, from: Sample, to: Sample, is_change: Bool) -> Li
   claim @finished == old @finished + result.map(stay => stay.span)
   claim every stay in result {
     stay.zone == @zone
-      and not is_due(stay.span, old @steps, @merge)
+      and not must_be_reported(stay.span, old @steps, @merge)
       and every span in old @finished { span.end.is_before(stay.span.end) }
   }
 
-  claim every stay in result { is_closed(stay, @steps) }
+  claim every stay in result { ended_with_right_programs(stay, @steps) }
 
   // No stay ends any sooner than was known.
   claim every stay in result { may_end_at(old @pending, from.time, stay.span.end) }
@@ -85,11 +85,11 @@ fn ZoneWatch.advance(edit self, from: Sample, to: Sample, is_change: Bool) -> Li
   proof one_more_step(@steps, step)
   prove every span in @finished {
     span.end.whole < from.time
-      and is_settled(span, steps, @merge)
+      and is_final(span, steps, @merge)
       and is_real(@zone, span, steps)
       and starts_in_one_run(@zone, span, steps)
   } by {
-    stays_settled(@zone, span, @steps, step, @merge)
+    remains_final(@zone, span, @steps, step, @merge)
   }
 
   spec earlier = @pending
@@ -108,12 +108,12 @@ fn ZoneWatch.advance(edit self, from: Sample, to: Sample, is_change: Bool) -> Li
     } else {
       proof covered_by_new(@zone, before, visit, @steps, step)
       prove every span in @finished { is_too_late(span, visit.start, steps, @merge) } by {
-        settled_is_apart(span, @steps, step, visit.start, @merge)
+        final_is_apart(span, @steps, step, visit.start, @merge)
       }
 
       if @pending.take() is some(stay) {
-        proof apart_is_settled(@zone, stay.span, visit, steps, @merge)
-        proof closed_at_end(stay, @steps, step)
+        proof apart_is_final(@zone, stay.span, visit, steps, @merge)
+        proof programs_right_once_ended(stay, @steps, step)
         finished.push(stay)
       }
 
@@ -123,10 +123,14 @@ fn ZoneWatch.advance(edit self, from: Sample, to: Sample, is_change: Bool) -> Li
 
   if edit @pending is some(stay) {
     if is_change and stay.span.start.whole < to.time <= stay.span.end.whole { stay.changes += 1 }
-    proof label_follows(earlier, stay, @steps, step)
+    proof programs_follow_step(earlier, stay, @steps, step)
 
     // A change never cuts a visit in two, but the stay is final as soon as the joint is out.
-    if is_final(stay.span.end, to.time, if is_change or stay.changes > 0 { 0 } else { @merge }) {
+    if has_merge_run_out(
+      stay.span.end,
+      to.time,
+      if is_change or stay.changes > 0 { 0 } else { @merge },
+    ) {
       finished.push(stay)
       @pending = none
     }
@@ -164,7 +168,7 @@ fn ZoneWatch.finish(self, last: Sample) -> Stay? {
   }
 
   stay = try @pending
-  proof labeled_to_end(stay, @steps)
+  proof programs_right_to_end(stay, @steps)
   if not @zone.has(last.angles[@zone.joint - 1]) { return stay }
   Stay { ..stay, open: if stay.open is :start { :both } else { :end } }
 }

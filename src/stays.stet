@@ -78,6 +78,30 @@ fn Stay.extend(edit self, visit: Span, from: Sample, to: Sample) {
   }
 }
 
+// A change of program ends merging, from the step that leads to it. So once the stay's run has had
+// its last sample, a visit that's under way goes on, but no new one joins it.
+fn Stay.may_merge(self, is_change: Bool) -> Bool { not (is_change or @changes > 0) }
+
+// Whether the time in the zone between `from` and the next sample is part of this stay.
+fn Stay.takes_in(self, visit: Span, from: Sample, is_change: Bool, merge: Merge) -> Bool {
+  is_same_visit = @zone.has(from.angles[@zone.joint - 1])
+  is_same_visit or (@may_merge(is_change) and @span.end.until(visit.start) <= merge)
+}
+
+// Whether a sample after the one at `now` could add to this stay.
+fn Stay.can_grow(self, now: Int, is_change: Bool, merge: Merge) -> Bool {
+  if @may_merge(is_change) {
+    not has_merge_run_out(@span.end, now, merge)
+  } else {
+    now <= @span.end.whole  // The joint is still in the zone.
+  }
+}
+
+// Counts a change of program at `time`, if it's later than the start and no later than the end.
+fn Stay.count_change(edit self, time: Int) {
+  if @span.start.whole < time <= @span.end.whole { @changes += 1 }
+}
+
 // Whether `now` is later than `end`, and so much later that a visit which starts after it is too
 // far from `end` to merge.
 fn has_merge_run_out(end: Instant, now: Int, merge: Merge) -> Bool {

@@ -122,6 +122,48 @@ proof fn remains_final(zone: Zone, span: Span, steps: [Step], step: Step, merge:
   claim is_real(zone, span, steps + [step]) and starts_in_one_run(zone, span, steps + [step])
 }
 
+// The next three lemmas keep `starts_in_one_run` true over one more step: for a span that ended
+// before it, for one that goes on into it, and for one that starts in it.
+proof fn ended_in_one_run(zone: Zone, span: Span, steps: [Step], step: Step) {
+  require is_timely(steps), latest(steps) == step.from.time < step.to.time
+  require starts_in_one_run(zone, span, steps)
+  claim if span.end.whole < step.from.time { starts_in_one_run(zone, span, steps + [step]) }
+
+  one_more_step(steps, step)
+}
+
+proof fn longer_in_one_run(zone: Zone, span: Span, longer: Span, steps: [Step], step: Step) {
+  require is_timely(steps), latest(steps) == step.from.time < step.to.time
+  require starts_in_one_run(zone, span, steps), longer.start == span.start
+
+  spec (from, to) = (step.from.angles[zone.joint - 1], step.to.angles[zone.joint - 1])
+
+  require if has_change(steps + [step], span.start.whole, step.to.time) {
+    zone.has(from) and span.end.is_at(step.from.time)
+  }
+
+  require zone.has(to) or longer.end.whole < step.to.time
+
+  claim starts_in_one_run(zone, longer, steps + [step])
+
+  one_more_step(steps, step)
+}
+
+proof fn visit_in_one_run(zone: Zone, visit: Span, steps: [Step], step: Step) {
+  require is_timely(steps), latest(steps) == step.from.time < step.to.time
+  require step.from.time <= visit.start.whole
+
+  spec (from, to) = (step.from.angles[zone.joint - 1], step.to.angles[zone.joint - 1])
+
+  require zone.has(from) or not visit.start.is_at(step.from.time)
+  require zone.has(to) or visit.end.whole < step.to.time
+  require if zone.is_just_reached(from, to) { visit.start.is_at(step.to.time) }
+
+  claim starts_in_one_run(zone, visit, steps + [step])
+
+  one_more_step(steps, step)
+}
+
 // A stay that ends later never has to be reported sooner, so those behind a pending one may wait.
 proof fn held_may_wait(watches: [ZoneWatch], held: [Stay], steps: [Step], merge: Merge) {
   require every watch in watches { watch.merge == merge and watch.steps == steps }

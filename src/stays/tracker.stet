@@ -70,10 +70,11 @@ pub fn Tracker.advance(edit self, next: Sample) -> List<Stay> {
     is_final(stay.span, @steps, @merge) and not must_be_reported(stay.span, old @steps, @merge)
   }
 
-  prove every stay in @reported + @held {
-    ended_with_right_programs(stay, @steps + [Step { from: @last, to: next }])
-  } by {
-    programs_remain_right(stay, @steps, Step { from: @last, to: next })
+  spec step = Step { from: @last, to: next }
+  spec steps = @steps + [step]
+
+  prove every stay in @reported + @held { ended_with_right_programs(stay, steps) } by {
+    programs_remain_right(stay, @steps, step)
   }
 
   is_change = next.program != @last.program
@@ -81,9 +82,7 @@ pub fn Tracker.advance(edit self, next: Sample) -> List<Stay> {
   for at, edit watch in @watches {
     invariant every done in 0..at {
       (was, now) = ((old @watches)[done], @watches[done])
-      now.zone == was.zone
-        and now.merge == @merge
-        and now.steps == @steps + [Step { from: @last, to: next }]
+      now.zone == was.zone and now.merge == @merge and now.steps == steps
     }
 
     invariant every done in 0..at {
@@ -103,10 +102,7 @@ pub fn Tracker.advance(edit self, next: Sample) -> List<Stay> {
     }
 
     invariant every stay in finished { not must_be_reported(stay.span, @steps, @merge) }
-    invariant every stay in finished {
-      ended_with_right_programs(stay, @steps + [Step { from: @last, to: next }])
-    }
-
+    invariant every stay in finished { ended_with_right_programs(stay, steps) }
     invariant every earlier in @reported {
       every stay in finished { earlier.comes_before(stay) }
     }
@@ -126,11 +122,11 @@ pub fn Tracker.advance(edit self, next: Sample) -> List<Stay> {
 
   if finished.find_where(stay => @watches.any(watch => watch.holds_up(stay))) is some(first_held) {
     @held = finished.split_off(first_held)
-    proof held_may_wait(@watches, @held, @steps + [Step { from: @last, to: next }], @merge)
+    proof held_may_wait(@watches, @held, steps, @merge)
   }
 
   proof split_keeps_stays(@reported, sorted, finished, @held)
-  @steps = proof_only(@steps + [Step { from: @last, to: next }])
+  @steps = proof_only(steps)
   @reported = proof_only(@reported + finished)
   @last = next
   finished

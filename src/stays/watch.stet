@@ -92,19 +92,31 @@ fn ZoneWatch.advance(edit self, from: Sample, to: Sample, is_change: Bool) -> Li
     remains_final(@zone, span, @steps, step, @merge)
   }
 
+  // Most zones are idle at most samples, and leaving early makes a quiet log about 6% faster.
+  found = visit_in(@zone, from, to)
+  if found is none and @pending is none {
+    @steps = proof_only(steps)
+    return []
+  }
+
   spec earlier = @pending
+  prove every span in spans_of(earlier) {
+    is_real(@zone, span, steps)
+      and if span.end.whole < from.time { starts_in_one_run(@zone, span, steps) }
+  } by {
+    ended_in_one_run(@zone, span, @steps, step)
+  }
+
   var finished = List<Stay>()
-  if visit_in(@zone, from, to) is some(visit) {
-    starts_after_run = is_change and not @zone.has(from.angles[@zone.joint - 1])
-    if edit @pending is some(stay)
-        and not starts_after_run
-        and stay.span.end.until(visit.start) <= @merge {
+  if found is some(visit) {
+    if edit @pending is some(stay) and stay.takes_in(visit, from, is_change, @merge) {
       spec shorter = stay.span
 
       // The stay so far ends by `from`, and the visit starts no sooner.
       proof either_side_of(from.time, shorter.end, visit.start)
       stay.extend(visit, from, to)
       proof covered_by_longer(@zone, @finished, shorter, visit, stay.span, @steps, step)
+      proof longer_in_one_run(@zone, shorter, stay.span, @steps, step)
     } else {
       proof covered_by_new(@zone, before, visit, @steps, step)
       prove every span in @finished { is_too_late(span, visit.start, steps, @merge) } by {
@@ -117,23 +129,24 @@ fn ZoneWatch.advance(edit self, from: Sample, to: Sample, is_change: Bool) -> Li
         finished.push(stay)
       }
 
+      proof visit_in_one_run(@zone, visit, @steps, step)
       @pending = Stay.new(@zone, visit, from, to)
     }
   }
 
   if edit @pending is some(stay) {
-    if is_change and stay.span.start.whole < to.time <= stay.span.end.whole { stay.changes += 1 }
+    if is_change { stay.count_change(to.time) }
     proof programs_follow_step(earlier, stay, @steps, step)
-
-    // A change never cuts a visit in two, but the stay is final as soon as the joint is out.
-    if has_merge_run_out(
-      stay.span.end,
-      to.time,
-      if is_change or stay.changes > 0 { 0 } else { @merge },
-    ) {
+    if not stay.can_grow(to.time, is_change, @merge) {
       finished.push(stay)
       @pending = none
     }
+  }
+
+  prove every stay in finished {
+    is_real(@zone, stay.span, steps)
+      and is_final(stay.span, steps, @merge)
+      and starts_in_one_run(@zone, stay.span, steps)
   }
 
   @steps = proof_only(steps)

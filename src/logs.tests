@@ -48,6 +48,27 @@ test "a damaged row is refused" {
   expect damage(header + "0,0,0,0,0,0,0,\"a,1\n1,0,0,0,0,0,0,a,1\n") == "2: a quote isn't closed"
 }
 
+// Describes the fault in a line that follows the header and a sample at time 5.
+fn first_fault(line: Str) -> Text {
+  var reader = Reader.new()
+  _ = reader.add_line(header)
+  _ = reader.add_line("5,0,0,0,0,0,0,a,1\n")
+  _ = reader.add_line(line) catch e { return "{e.line}: {e.message}" }
+  "none"
+}
+
+// Each line mends the fault that the one above it was refused for, and keeps the rest.
+test first_fault {
+  "5,x,0,0,0,0,0\0\r\",a,\"1" => "3: this line has a zero byte"
+  "5,x,0,0,0,0,0\r\",a,\"1"   => "3: a CR isn't followed by an LF"
+  "5,x,0,0,0,0,0\",a,\"1"     => "3: a quote isn't closed, and {cut_short}"
+  "5,x,0,0,0,0,0\",a,1"       => "3: an unquoted cell contains a quote"
+  "5,x,0,0,0,0,0,a,1"         => "3: {cut_short}"
+  "5,x,0,0,0,0,0,a,1\n"       => "3: j1: must be a whole number"
+  "5,0,0,0,0,0,0,a,1\n"       => "3: time 5 isn't later than the previous sample's, 5"
+  "6,0,0,0,0,0,0,a,1\n"       => "none"
+}
+
 // What a logger might write in a cell, and why a line with that cell is refused.
 table Cell        | written: Str    | problem: Str? {
   plain           | "torch"         | none

@@ -6,6 +6,7 @@ import ./samples { Sample }
 // A row's size includes its line ending.
 pub const max_row_bytes = 1 << 20
 
+const open_quote = "a quote isn't closed"
 const cut_short = "this line has no line ending, so the log may have been cut short"
 
 // Columns are found by name, and any others are ignored.
@@ -53,37 +54,42 @@ pub fn Reader.add_line(edit self, line: [u8]) -> Sample? {
     @has_sample() == ((old self).has_sample() or result is not none)
   }
 
+  // The CSV reader gets even a damaged line first, since the checks need its number from there, and
+  // whether it's valid CSV. No row is used until they've passed.
   had_header = @has_header()
-  has_ending = line.ends_with("\n")
-  match @rows.add_line(line) {
-    // A power cut can leave a block of zeros that runs from a cell of one row into a later row's.
-    _ if line.has(0) => fail Damage { line: @rows.line, message: "this line has a zero byte" }
+  outcome = @rows.add_line(line)
+  @check_line(line, outcome)
 
-    // CSV allows one in quotes, but then two stray quotes would hide rows that end in CR alone.
-    _ if line.find('\r') is some(at) and line[at..] != "\r\n" => fail Damage {
-      line: @rows.line,
-      message: "a CR isn't followed by an LF",
-    }
-    :invalid(kind) => fail Damage { line: @rows.error_line(), message: "{kind.message()}" }
+  if outcome is :row { return @sample() }
+  if not had_header and @has_header() { @check_header() }
+  none
+}
 
-    // CSV lets a quoted cell run on, but then two stray quotes would hide the rows between them.
-    _ if @rows.is_mid_row() => fail Damage {
-      line: @rows.line,
-      message: if has_ending {
-        "a quote isn't closed"
-      } else {
-        "a quote isn't closed, and {cut_short}"
-      },
-    }
+// Fails if the line that the CSV reader has just taken is damaged. One with several faults gets the
+// message of the first that's checked here, so changing the order changes what users see.
+fn Reader.check_line(self, line: [u8], outcome: csv.LineResult) {
+  // A power cut can leave a block of zeros that runs from a cell of one row into a later row's.
+  if line.has(0) { fail @damage("this line has a zero byte") }
 
-    // The start of a number is a number too, so only its ending shows that a row is whole.
-    _ if not has_ending => fail Damage { line: @rows.line, message: cut_short }
-    :row => @sample()
-    :need_input => {
-      if not had_header and @has_header() { @check_header() }
-      none
-    }
+  // CSV allows one in quotes, but then two stray quotes would hide rows that end in CR alone.
+  if line.find('\r') is some(at) and line[at..] != "\r\n" {
+    fail @damage("a CR isn't followed by an LF")
   }
+
+  // The CSV reader only judges a row that has ended, so a quote that's still open hides these
+  // faults.
+  if outcome is :invalid(kind) {
+    fail Damage { line: @rows.error_line(), message: "{kind.message()}" }
+  }
+
+  // CSV lets a quoted cell run on, but then two stray quotes would hide the rows between them.
+  has_ending = line.ends_with("\n")
+  if @rows.is_mid_row() {
+    fail @damage(if has_ending { open_quote } else { "{open_quote}, and {cut_short}" })
+  }
+
+  // The start of a number is a number too, so only its ending shows that a row is whole.
+  if not has_ending { fail @damage(cut_short) }
 }
 
 // Fails if the log has no samples.
@@ -91,10 +97,10 @@ pub fn Reader.finish(self) {
   claim succeeds == (@has_header() and @has_sample())
 
   if not @has_header() { fail Damage { line: 1, message: "there's no header row" } }
-  if not @has_sample() {
-    fail Damage { line: @rows.line, message: "the log has no samples" }
-  }
+  if not @has_sample() { fail @damage("the log has no samples") }
 }
+
+fn Reader.damage(self, message: Str) -> Damage { Damage { line: @rows.line, message } }
 
 fn Reader.has_sample(self) -> Bool { @last_time is not none }
 
@@ -102,9 +108,7 @@ fn Reader.has_header(self) -> Bool { not @rows.names.is_empty() }
 
 fn Reader.check_header(self) {
   for name in csv.column_names<Row>() {
-    if not @rows.names.has(name) {
-      fail Damage { line: @rows.line, message: "the header has no column named {name}" }
-    }
+    if not @rows.names.has(name) { fail @damage("the header has no column named {name}") }
   }
 }
 
@@ -114,10 +118,7 @@ fn Reader.sample(edit self) -> Sample {
   }
 
   if @last_time is some(last) and time <= last {
-    fail Damage {
-      line: @rows.line,
-      message: "time {time} isn't later than the previous sample's, {last}",
-    }
+    fail @damage("time {time} isn't later than the previous sample's, {last}")
   }
 
   @last_time = time

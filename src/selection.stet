@@ -1,6 +1,7 @@
 // The engineers' saved filters, which decide what's printed.
 import filters { Filter, Name, Operand, Value }
-import ./record { Mode, Record, field, is_field, is_never, max_places, typo }
+import ./record { Mode, Record, field, is_field, is_never, typo }
+import ./time_decimal { max_places }
 
 // `line` is where the filter is in its file, counting from 1.
 pub data Saved { line: Int, filter: Filter }

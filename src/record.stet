@@ -166,8 +166,8 @@ fn event_field(event: Event, name: filters.Name) -> Value? {
     :side => :text(event.threshold.side.name)
     :direction => :text(event.direction.name)
     :margin => :int(event.threshold.margin)
-    :program => if event.program is some(program) { :text(program) } else { :null }
-    :line => if event.line is some(line) { :int(line) } else { :null }
+    :program => program_value(event.program)
+    :line => line_value(event.line)
   }
 }
 
@@ -192,8 +192,8 @@ fn stay_field(stay: Stay, name: filters.Name) -> Value? {
     :kind => :text(stay.zone.kind.name)
     :side => :text(stay.side.name)
     :margin => :int(stay.span.margin)
-    :program => if stay.program is some(program) { :text(program) } else { :null }
-    :line => if stay.line is some(line) { :int(line) } else { :null }
+    :program => program_value(stay.program)
+    :line => line_value(stay.line)
     :start => time_value(stay.span.start)
     :end => time_value(stay.span.end)
     :duration => if Int.of(stay.duration()) is some(small) {
@@ -205,6 +205,25 @@ fn stay_field(stay: Stay, name: filters.Name) -> Value? {
     :open => :text(stay.open.word)
     :changes => :int(stay.changes)
   }
+}
+
+// A filter sees a blank program or line as null.
+fn program_value(program: Text?) -> Value {
+  if program is some(name) { :text(name) } else { :null }
+}
+
+fn line_value(line: Int?) -> Value {
+  if line is some(number) { :int(number) } else { :null }
+}
+
+// Filters have no fractions, so this gives them a decimal that compares as the fraction does.
+fn time_value(time: Instant) -> Value {
+  if time.numerator == 0 { return :int(time.whole) }
+  decimal_value(decimal_text(time))
+}
+
+fn decimal_value(digits: Str) -> Value {
+  :decimal(decimal.Unbounded.read(digits) else panic("these digits make a number"))
 }
 
 // If the field never has this value, returns a message that says what it can have. A value of the
@@ -237,14 +256,4 @@ fn word_typo(name: Str, text: Str, words: [Str]) -> Text? {
 fn typo_message(name: Str, shown: Str, choices: [Text]) -> Text {
   last = choices.size - 1
   "{name} is never {shown}: it can be {choices[..last].join(", ")} or {choices[last]}"
-}
-
-// Filters have no fractions, so this gives them a decimal that compares as the fraction does.
-fn time_value(time: Instant) -> Value {
-  if time.numerator == 0 { return :int(time.whole) }
-  decimal_value(decimal_text(time))
-}
-
-fn decimal_value(digits: Str) -> Value {
-  :decimal(decimal.Unbounded.read(digits) else panic("these digits make a number"))
 }

@@ -42,8 +42,8 @@ fn event_cells(log: Str, event: Event) -> List<Text> {
     threshold.side.name,
     event.direction.name,
     "{threshold.margin}",
-    printf.replace_control_chars(event.program else ""),
-    if event.line is some(line) { "{line}" } else { "" },
+    program_cell(event.program),
+    line_cell(event.line),
   ]
 }
 
@@ -64,12 +64,18 @@ fn stay_cells(log: Str, stay: Stay) -> List<Text> {
     stay.zone.kind.name,
     stay.side.name,
     "{stay.span.margin}",
-    printf.replace_control_chars(stay.program else ""),
-    if stay.line is some(line) { "{line}" } else { "" },
+    program_cell(stay.program),
+    line_cell(stay.line),
     "{stay.span.start}",
     "{stay.span.end}",
     "{stay.duration()}",
     "{stay.visits}",
     stay.open.word,
   ]
+}
+
+fn program_cell(program: Text?) -> Text { printf.replace_control_chars(program else "") }
+
+fn line_cell(line: Int?) -> Text {
+  if line is some(number) { "{number}" } else { "" }
 }

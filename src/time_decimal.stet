@@ -28,7 +28,7 @@ spec fn are_digits(text: [u8]) -> Bool {
   every byte in text { '0' <= byte <= '9' }
 }
 
-pub fn decimal_text(time: Instant) -> Text {
+pub inline fn decimal_text(time: Instant) -> Text {
   require time.numerator > 0
 
   // The text is below, at or above any number in a filter just as the exact time is.

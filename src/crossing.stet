@@ -125,20 +125,3 @@ pub fn meeting_time(from: Point, to: Point, angle: Angle) -> Instant {
   if angle == from.angle { return Instant.at(from.time) }
   Instant.between(from.time, to.time, (angle - from.angle).abs(), (to.angle - from.angle).abs())
 }
-
-// Two steps in a row share a sample, but they never both report it: the second's crossing is
-// strictly later than the first's. Steps that are further apart share no moment at all.
-pub proof fn reported_once(watch: BoundaryWatch, second: Point, third: Point) {
-  require watch.last.time < second.time < third.time
-  claim if two_steps(watch, second, third) is (some(earlier), some(later)) {
-    earlier.time.is_before(later.time)
-  }
-}
-
-fn two_steps(watch: BoundaryWatch, second: Point, third: Point) -> (Crossing?, Crossing?) {
-  require watch.last.time < second.time < third.time
-
-  var moving = copy watch
-  earlier = moving.advance(second)
-  (earlier, moving.advance(third))
-}

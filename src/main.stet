@@ -60,6 +60,8 @@ fn read_filters(file: cli.File, mode: Mode) -> List<Saved> {
 }
 
 fn print_picked(records: [Record], saved: [Saved], filters: cli.File, log: cli.FileOrDash) {
+  // `run` makes these two claims of the whole run. They're repeated here because its proof needs
+  // them: the prover can't follow this loop through the closure in `scan_log` without them.
   claim after selection.picks(_, record) returned true { print_record(record: record) called }
   claim every selection.picks(_, _) failed undecided {
     fails Failure(:undecided(message)) and message.ends_with("{undecided.obstacle}")
@@ -105,9 +107,6 @@ fn each_line<E>(log: cli.FileOrDash, handle: fn([u8]) fails E) {
 fn scan_log(log: cli.FileOrDash, search: Search, saved: [Saved], filters: cli.File) {
   claim if succeeds { selection.picks never failed }
   claim if each_line failed _ or io.Reader.next failed _ { fails }
-  claim every selection.picks(_, _) failed undecided {
-    fails Failure(:undecided(message)) and message.ends_with("{undecided.obstacle}")
-  }
 
   // A log only passes if it had a sample, since there's no finder to finish without one.
   claim if succeeds { Finder.finish.calls.size == 1 }
@@ -152,6 +151,7 @@ fn scan_log(log: cli.FileOrDash, search: Search, saved: [Saved], filters: cli.Fi
 }
 
 fn run(options: Options) {
+  // Each pick is printed, and a filter that can't decide ends the run with its reason.
   claim after selection.picks(_, record) returned true { print_record(record: record) called }
   claim every selection.picks(_, _) failed undecided {
     fails Failure(:undecided(message)) and message.ends_with("{undecided.obstacle}")

@@ -35,10 +35,8 @@ None.
   only as far as the limit isn't leaving.
 - A joint that's exactly on a limit at a log's first sample enters at that moment, unless the second
   sample is on the safe side. A log with a single sample has no events.
-- Logs are scanned in the order given, and a log's events are in order of time. Those at one moment
-  between the same two samples are in order of joint.
-- Samples are joined by a straight line however long the gap, and across a change of program. Angles
-  don't wrap at 360 degrees.
+- Logs are scanned in the order given.
+- Samples are joined by a straight line even across a change of program. Angles don't wrap at 360 degrees.
 
 ### Stays
 - A visit that goes on across a change can merge with earlier visits if it started by its run's last
@@ -46,12 +44,11 @@ None.
 - A stay is *final* at the first sample that's later than its end, if the program has changed since the
   stay began, or else at the first that's later by `--merge` or more. It's printed then, unless a stay
   that could still grow is ahead of it in the order of rows. That only delays a stay that went on across
-  a change. Stays that are still waiting at the log's end are printed there, and not if it's refused.
+  a change.
 
 ### Filters
-- Every filter is asked about every event or stay, so one that can't decide stops the run even if another
-  matches. An unknown field does no harm where the rest of its filter decides, or if there's no event or
-  stay to ask about.
+- A filter that can't decide stops the run even if another matches. An unknown field does no harm where
+  the rest of its filter decides, or if there's no event or stay to ask about.
 - A filter that compares values of different kinds, such as `joint = "4"`, can't decide either. Nor
   can one that looks inside a field, such as `joint.max = 1`. If there are several reasons, the message
   gives the first that matters to the answer.
@@ -63,15 +60,12 @@ None.
   values checked. A plain `joint` there, or `a.joint`, isn't the event's.
 - With `--stays`, `direction = "exit"` is refused as mistyped, while `direction = "enter"` can't
   decide. Without `--stays`, the values of `open` aren't checked.
-- A file with no filters picks nothing.
-- A number in a filter has at most 30 digits after the point, which keeps comparisons with times exact.
 
 ### Files
 - Lines end in LF or CR LF. A file of filters whose lines end in CR alone is refused.
-- A log that's cut at the end of a line can't be told from a whole one.
 - A log is refused if it isn't UTF-8, two columns have the same name or a line ends inside a quoted cell,
   even in the header or in columns that are ignored. Nothing from a refused line on is used.
-- An angle is within a billion degrees of zero, and a log's row is at most 1 MiB with its ending.
+- An angle is within a billion degrees of zero.
 - Spaces around a program's name are part of it. Control characters that a program's or a log's name is
   allowed to have are printed as U+FFFD.
 - An arm is refused if a joint's two warnings meet or overlap, or if its flip band is 0.

@@ -1,4 +1,4 @@
-// Ways that a run can pass though a joint came too close. README.md warns of each.
+// Some of the ways that a run can pass though a joint came too close. README.md warns of each.
 import server/scenarios { CommandResult }
 import ../main { with_arm }
 import ./helpers { columns, example_arm, run_stays, stays_header }

@@ -113,25 +113,7 @@ proof fn wholes_in_order(a: Instant, b: Instant) {
   claim if a.whole < b.whole { a.is_before(b) }
 }
 
-// A later sample does nothing to a stay that's final.
-proof fn remains_final(zone: Zone, span: Span, steps: [Step], step: Step, merge: Merge) {
-  require is_final(span, steps, merge), latest(steps) == step.from.time < step.to.time
-  require is_timely(steps)
-  require is_real(zone, span, steps), starts_in_one_run(zone, span, steps)
-  claim span.end.whole < latest(steps) and is_final(span, steps + [step], merge)
-  claim is_real(zone, span, steps + [step]) and starts_in_one_run(zone, span, steps + [step])
-}
-
-// The next three lemmas keep `starts_in_one_run` true over one more step: for a span that ended
-// before it, for one that goes on into it, and for one that starts in it.
-proof fn ended_in_one_run(zone: Zone, span: Span, steps: [Step], step: Step) {
-  require is_timely(steps), latest(steps) == step.from.time < step.to.time
-  require starts_in_one_run(zone, span, steps)
-  claim if span.end.whole < step.from.time { starts_in_one_run(zone, span, steps + [step]) }
-
-  one_more_step(steps, step)
-}
-
+// A span that goes on into one more step still has no visit from after its run.
 proof fn longer_in_one_run(zone: Zone, span: Span, longer: Span, steps: [Step], step: Step) {
   require is_timely(steps), latest(steps) == step.from.time < step.to.time
   require starts_in_one_run(zone, span, steps), longer.start == span.start
@@ -145,10 +127,9 @@ proof fn longer_in_one_run(zone: Zone, span: Span, longer: Span, steps: [Step], 
   require zone.has(to) or longer.end.whole < step.to.time
 
   claim starts_in_one_run(zone, longer, steps + [step])
-
-  one_more_step(steps, step)
 }
 
+// Nor has a span that's just one visit in that step.
 proof fn visit_in_one_run(zone: Zone, visit: Span, steps: [Step], step: Step) {
   require is_timely(steps), latest(steps) == step.from.time < step.to.time
   require step.from.time <= visit.start.whole
@@ -160,8 +141,6 @@ proof fn visit_in_one_run(zone: Zone, visit: Span, steps: [Step], step: Step) {
   require if zone.is_just_reached(from, to) { visit.start.is_at(step.to.time) }
 
   claim starts_in_one_run(zone, visit, steps + [step])
-
-  one_more_step(steps, step)
 }
 
 // A stay that ends later never has to be reported sooner, so those behind a pending one may wait.
@@ -247,12 +226,6 @@ proof fn share_no_moment(a: Span, b: Span, moment: Fraction, steps: [Step], merg
   claim if are_apart(a, b, steps, merge) { not (a.covers(moment) and b.covers(moment)) }
 }
 
-// A stretch of time with no change adds nothing to the count.
-proof fn same_count(steps: [Step], after: Int, until: Int, later: Int) {
-  require until <= later, not has_change(steps, max(after, until), later)
-  claim count_changes(steps, after, until) == count_changes(steps, after, later)
-}
-
 proof fn counts_any(steps: [Step], after: Int, until: Int) {
   claim count_changes(steps, after, until) >= 0
   claim (count_changes(steps, after, until) > 0) == has_change(steps, after, until)
@@ -305,9 +278,6 @@ proof fn programs_follow_step(earlier: Stay?, stay: Stay, steps: [Step], step: S
   }
 
   counts_any(steps, start.whole, step.from.time)
-  counts_any(steps, start.whole, step.to.time)
-  same_count(steps, start.whole, step.from.time, step.to.time)
-  if step.from.time <= end.whole { same_count(steps, start.whole, step.from.time, end.whole) }
 }
 
 proof fn no_program_is_hidden(stay: Stay, steps: [Step]) {
@@ -339,7 +309,6 @@ proof fn meets_step(span: Span, from: Point, to: Point, share: Share) {
 
   moment = share.time(from, to)
   prove from.time * share.total <= moment.top <= to.time * share.total
-  prove (moment.top < to.time * share.total) == (share.part < share.total and from.time < to.time)
   against_whole(span.start, moment, to.time)
 }
 

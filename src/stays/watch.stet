@@ -83,13 +83,13 @@ fn ZoneWatch.advance(edit self, from: Sample, to: Sample, is_change: Bool) -> Li
   spec (before, steps) = (@finished + spans_of(@pending), @steps + [step])
 
   proof one_more_step(@steps, step)
+
+  // A later sample does nothing to a stay that's final.
   prove every span in @finished {
     span.end.whole < from.time
       and is_final(span, steps, @merge)
       and is_real(@zone, span, steps)
       and starts_in_one_run(@zone, span, steps)
-  } by {
-    remains_final(@zone, span, @steps, step, @merge)
   }
 
   // Most zones are idle at most samples, and leaving early makes a quiet log about 6% faster.
@@ -103,8 +103,6 @@ fn ZoneWatch.advance(edit self, from: Sample, to: Sample, is_change: Bool) -> Li
   prove every span in spans_of(earlier) {
     is_real(@zone, span, steps)
       and if span.end.whole < from.time { starts_in_one_run(@zone, span, steps) }
-  } by {
-    ended_in_one_run(@zone, span, @steps, step)
   }
 
   var finished = List<Stay>()

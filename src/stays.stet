@@ -80,6 +80,7 @@ fn Stay.extend(edit self, visit: Span, from: Sample, to: Sample) {
 
 // A change of program ends merging, from the step that leads to it. So once the stay's run has had
 // its last sample, a visit that's under way goes on, but no new one joins it.
+// `is_change` says whether the program changes at the end of the current step.
 fn Stay.may_merge(self, is_change: Bool) -> Bool { not (is_change or @changes > 0) }
 
 // Whether the time in the zone between `from` and the next sample is part of this stay.
